@@ -1,0 +1,12 @@
+// Why a request was refused. The coach gets "ERR", the kind's name and the message.
+
+pub type Kind =
+  | unknown  // There's no such command.
+  | usage    // The arguments don't fit the command, or one is out of range.
+  | missing  // There's no such race or rider.
+  | exists   // A race already has that name.
+  | full     // There's no room for another race or rider.
+
+pub data Refusal { kind: Kind, message: Text }
+
+pub fn Refusal.new(kind: Kind, take message: Text) -> Refusal { Refusal { kind, message } }

@@ -1,0 +1,27 @@
+// The stored races.
+import server/saved_state
+import server/store
+import ./name { Name }
+import ./race { Race }
+import ./refusal { Refusal }
+
+const max_races = 10_000
+
+pub type State { races: store.Table<Name, Race> = store.Table(max_rows: max_races) }
+
+pub State is store.Tables
+
+pub const database = saved_state.Database<State>.new()
+
+pub State is saved_state.Stored {
+  fn rules(_before: State, _after: State, edit _tx: saved_state.Tx) {}
+}
+
+pub fn State.add(edit self, name: Name, take race: Race) {
+  if @races.has(name) {
+    fail Refusal(:exists, "there's already a race called {name}")
+  }
+
+  if @races.size() >= max_races { fail Refusal(:full, "the server holds {max_races} races") }
+  @races.insert(name, race)
+}

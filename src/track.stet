@@ -1,0 +1,14 @@
+// The distance of a race, and how it's cut into laps.
+
+pub const max_laps = 40
+pub const shortest_lap_metres = 100
+pub const longest_lap_metres = 500
+
+pub type Laps = Int where 1 <= it <= max_laps
+pub type Metres = Int where shortest_lap_metres <= it <= max_laps * longest_lap_metres
+
+// The length of a lap isn't stored, so that twelve laps of a 333⅓ m track are exactly 4,000 m.
+pub data Track { metres: Metres, laps: Laps }
+  where shortest_lap_metres * laps <= metres <= longest_lap_metres * laps
+
+pub const olympic = Track { metres: 4_000, laps: 16 }
