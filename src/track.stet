@@ -12,3 +12,9 @@ pub data Track { metres: Metres, laps: Laps }
   where shortest_lap_metres * laps <= metres <= longest_lap_metres * laps
 
 pub const olympic = Track { metres: 4_000, laps: 16 }
+
+// In milliseconds, from the shortest lap at 100 km/h to the longest at 10 km/h.
+pub type LapTime = Int where 3_600 <= it <= 180_000
+
+// Riders change in the bankings, so a turn is a whole number of half laps.
+pub fn Track.halves(self) -> Int { 2 * @laps }

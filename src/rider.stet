@@ -1,0 +1,15 @@
+// What the coach knows about one rider.
+import ./name { Name }
+
+pub type Watts = Int where 50 <= it <= 1_000
+pub type Joules = Int where 1_000 <= it <= 100_000
+pub type Kilograms = Int where 30 <= it <= 200
+pub type SquareCentimetres = Int where 1_000 <= it <= 5_000
+
+pub data Rider {
+  name: Name,
+  power: Watts,          // What they can sustain without touching their reserve.
+  reserve: Joules,       // What they can spend above that power.
+  mass: Kilograms = 85,  // With the bike.
+  drag_area: SquareCentimetres = 2_000,
+}
