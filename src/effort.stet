@@ -73,8 +73,16 @@ pub fn full_reserve(rider: Rider) -> Int { rider.reserve * 1_000 }
 
 // Excess work comes out of the reserve. Spare power refills it, and more slowly the fuller it is.
 // The result is negative if the rider runs out.
+pub spec fn modeled_reserve_after(full: Int, left: Int, excess: Int) -> Int {
+  if excess >= 0 { return left - excess }
+  if left >= full or full <= 0 { return left }
+  spent = min(full - left, full)
+  left + min(-excess * spent / full, spent)
+}
+
 pub fn reserve_after(full: Int, left: Int, excess: Int) -> Int {
   require full > 0
+  claim result == modeled_reserve_after(full, left, excess)
   claim if excess >= 0 { result == left - excess } else { result >= left }
 
   // A rider never gets back more than they saved, or more than they had at the start.

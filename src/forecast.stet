@@ -1,0 +1,129 @@
+// Works out each rider's reserve through the laps that are left, and who would run out.
+import ./effort { Shelter, Stretch }
+import ./line { RiderId, team_size }
+import ./rider { Rider }
+import ./rotation { Half, Rotation }
+import ./track { LapTime, Track }
+
+// Millijoules for each rider, by RiderId.
+pub type Energies = [Int; team_size]
+
+// The team as it begins a lap.
+pub data Situation {
+  track: Track,
+  riders: [Rider; team_size],
+  reserves: Energies,
+  last_lap: LapTime?,  // None at the standing start.
+}
+
+// A time for each lap that's left, and who leads each half of it.
+pub data Plan { pace: List<LapTime>, rotation: Rotation }
+  where pace.size <= track.max_laps and rotation.halves.size == 2 * pace.size
+
+// A rider whose reserve would be below zero after `halves` half laps of a plan.
+pub data Shortfall { rider: RiderId, halves: Size }
+
+// None for a rider who has left the race.
+fn shelter(half: Half, id: RiderId) -> Shelter? {
+  claim (result is none) == not half.line.order.has(id)
+  claim (result == Shelter.front) == (half.line.leader() == id)
+
+  place = try half.line.order.find(id)
+  if place == 0 { return :front }
+  if place == 1 { return :second }
+  if half.change is :swing and place == half.line.order.size - 1 { :rejoining } else { :behind }
+}
+
+// What half lap number `at` of the pace asks of a rider, above their sustainable power.
+pub fn Situation.excess(self, pace: [LapTime], at: Size, half: Half, id: RiderId) -> Int {
+  require at < 2 * pace.size
+
+  lap = at / 2
+  previous = if lap == 0 { @last_lap } else { pace[lap - 1] }
+  stretch = Stretch(@track, pace[lap], previous, half.change is not :stay)
+  effort.excess(@riders[id], stretch, shelter(half, id) else return 0)
+}
+
+spec fn excess_at(now: Situation, plan: Plan, at: Int, id: RiderId) -> Int {
+  if 0 <= at < plan.rotation.halves.size {
+    now.excess(plan.pace, at, plan.rotation.halves[at], id)
+  } else {
+    0
+  }
+}
+
+// The model: a rider's reserve after the first `halves` half laps of a plan.
+pub spec fn modeled_reserve(now: Situation, plan: Plan, id: RiderId, halves: Int) -> Int {
+  if halves <= 0 { return now.reserves[id] }
+  left = modeled_reserve(now, plan, id, halves - 1)
+  effort.modeled_reserve_after(
+    1_000 * now.riders[id].reserve,
+    left,
+    excess_at(now, plan, halves - 1, id),
+  )
+}
+
+// The reserves after each half lap. Power is steady within one, so a reserve is never lower
+// between.
+pub fn reserves(now: Situation, plan: Plan) -> List<Energies> {
+  claim result.size == plan.rotation.halves.size
+  claim every at in 0..result.size {
+    every id in 0..team_size { result[at][id] == modeled_reserve(now, plan, id, at + 1) }
+  }
+
+  var rows = List<Energies>(), left = now.reserves
+  for at, half in plan.rotation.halves {
+    invariant rows.size == at
+    invariant every id in 0..team_size { left[id] == modeled_reserve(now, plan, id, at) }
+    invariant every done in 0..at {
+      every id in 0..team_size { rows[done][id] == modeled_reserve(now, plan, id, done + 1) }
+    }
+
+    for id in 0..team_size {
+      excess = now.excess(plan.pace, at, half, id)
+      left[id] = effort.reserve_after(effort.full_reserve(now.riders[id]), left[id], excess)
+    }
+
+    rows.push(left)
+  }
+
+  rows
+}
+
+pub spec fn nobody_runs_out(now: Situation, plan: Plan) -> Bool {
+  every halves in 1..=plan.rotation.halves.size {
+    every id in 0..team_size { modeled_reserve(now, plan, id, halves) >= 0 }
+  }
+}
+
+// The first rider who would run out, or none if the plan holds.
+pub fn first_shortfall(now: Situation, plan: Plan) -> Shortfall? {
+  claim (result is none) == nobody_runs_out(now, plan)
+  claim if result is some(short) { modeled_reserve(now, plan, short.rider, short.halves) < 0 }
+
+  for at, row in reserves(now, plan) {
+    if row.find_where(left => left < 0) is some(id) {
+      return Shortfall { rider: id, halves: at + 1 }
+    }
+  }
+
+  none
+}
+
+// **The harm.** However recovery is modeled, a plan that holds never asks a rider for more work
+// than their reserve and their sustainable power can supply by then.
+pub proof fn nobody_is_overworked(now: Situation, plan: Plan, id: RiderId, halves: Int) {
+  require nobody_runs_out(now, plan) and 1 <= halves <= plan.rotation.halves.size
+  claim range_list(0, halves).sum(at => excess_at(now, plan, at, id)) <= now.reserves[id]
+
+  no_free_energy(now, plan, id, halves)
+}
+
+proof fn no_free_energy(now: Situation, plan: Plan, id: RiderId, halves: Int) {
+  require halves >= 0
+  claim modeled_reserve(now, plan, id, halves)
+      + range_list(0, halves).sum(at => excess_at(now, plan, at, id))
+    <= now.reserves[id]
+
+  if halves > 0 { no_free_energy(now, plan, id, halves - 1) }
+}
