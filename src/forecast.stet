@@ -127,3 +127,25 @@ proof fn no_free_energy(now: Situation, plan: Plan, id: RiderId, halves: Int) {
 
   if halves > 0 { no_free_energy(now, plan, id, halves - 1) }
 }
+
+// The least that any rider who begins the plan has left at any point of it.
+pub fn margin(now: Situation, plan: Plan) -> Int {
+  require not plan.pace.is_empty()
+  claim every halves in 1..=plan.rotation.halves.size {
+    every id in plan.rotation.start.order { result <= modeled_reserve(now, plan, id, halves) }
+  }
+
+  claim any halves in 1..=plan.rotation.halves.size {
+    any id in plan.rotation.start.order { result == modeled_reserve(now, plan, id, halves) }
+  }
+
+  lows(now, plan).min() else panic("a line has riders")
+}
+
+// The lowest reserve of each rider who begins the plan, in the order that they begin it in.
+pub fn lows(now: Situation, plan: Plan) -> List<Int> {
+  require not plan.pace.is_empty()
+
+  rows = reserves(now, plan)
+  plan.rotation.start.order.map(id => rows.map(row => row[id]).min() else panic("there's a lap"))
+}

@@ -1,0 +1,113 @@
+// Looks for the changeovers that leave the most in reserve at a given pace.
+//
+// It builds plans half a lap at a time. Partial plans that have the riders in the same order, with
+// about the same reserves, have about the same future, so only the best of each such set is kept.
+// Nothing here is trusted: suggest.stet forecasts what it finds, and then decides.
+import arrays
+import ./effort
+import ./forecast { Energies, Situation }
+import ./line { Change, Line, team_size }
+import ./rotation { Half, Rotation }
+import ./track { LapTime }
+
+const finest_cell = 100_000  // In millijoules.
+
+type Candidate {
+  reserves: Energies,
+  lows: Energies,  // The least that each rider has had so far.
+  parent: Size,    // What it grew from, as a position among the last half lap's candidates.
+  change: Change,
+}
+
+// The candidates that have the riders in one order.
+type Group { line: Line, candidates: List<Candidate> = [] }
+
+type Search { now: Situation, pace: List<LapTime>, width: Size, floor: Int }
+
+// The best rotation that it finds in which nobody goes below `floor`. It keeps at most `width`
+// candidates for each order of the riders, and is exact if it never has more.
+pub fn best_rotation(
+  now: Situation,
+  pace: [LapTime],
+  start: Line,
+  floor: Int,
+  width: Size,
+) -> Rotation? {
+  search = Search { now, pace, width, floor }
+  root = Candidate {
+    reserves: now.reserves,
+    lows: [Int.max_value(); team_size],
+    parent: 0,
+    change: :stay,
+  }
+
+  var groups: List<Group> = [Group { line: start, candidates: [root] }]
+  var layers = List<List<Candidate>>()
+  for at in 0..2 * pace.size {
+    groups = search.extend(groups, at)
+    layers.push(groups.flat_map(group => group.candidates))
+  }
+
+  finished = try layers.last()
+  best = try finished.find_max_by(candidate => candidate.lows.sorted())
+  trace_back(start, layers, best)
+}
+
+// Adds half lap number `at` to each candidate, in each way that's allowed.
+fn Search.extend(self, groups: [Group], at: Size) -> List<Group> {
+  fulls = arrays.map(@now.riders, rider => effort.full_reserve(rider))
+  var next = List<Group>(), first_parent = 0
+  for group in groups {
+    for change in Change.all {
+      half = Half { change, line: group.line.after(change) else continue }
+      var excesses = [0; team_size]
+      for id in 0..team_size { excesses[id] = @now.excess(@pace, at, half, id) }
+      if not next.any(each => each.line == half.line) { next.push(Group { line: half.line }) }
+      edit into = next.first_where(each => each.line == half.line) else panic("it was just added")
+      for index, parent in group.candidates {
+        var child = Candidate { ..parent, parent: first_parent + index, change }
+        for id in 0..team_size {
+          child.reserves[id] = effort.reserve_after(fulls[id], parent.reserves[id], excesses[id])
+          child.lows[id] = min(parent.lows[id], child.reserves[id])
+        }
+
+        if half.line.order.all(id => child.lows[id] >= @floor) { into.candidates.push(child) }
+      }
+    }
+
+    first_parent += group.candidates.size
+  }
+
+  for edit group in next { thin(edit group.candidates, @width) }
+  next
+}
+
+// Keeps the freshest candidate in each cell of a grid of reserves, which is made coarser until few
+// enough are left. Keeping just the freshest overall would lose the plans that pay off late.
+fn thin(edit candidates: List<Candidate>, width: Size) {
+  if candidates.size <= width { return }
+  candidates.sort_by_int(candidate => -candidate.reserves.sum() - candidate.lows.sum())
+  var cell = finest_cell
+  while candidates.size > width {
+    var seen = Set<Energies>()
+    candidates.retain(
+      candidate => seen.add(arrays.map(candidate.reserves, left => left.floor_div(cell)))
+    )
+    cell += cell / 2
+  }
+}
+
+fn trace_back(start: Line, layers: [List<Candidate>], best: Size) -> Rotation {
+  var changes = List<Change>(), at = best
+  for layer in reverse layers {
+    changes.push(layer[at].change)
+    at = layer[at].parent
+  }
+
+  var rotation = Rotation(start)
+  for change in reverse changes {
+    if not rotation.push(change) { panic("the search only makes changes that are allowed") }
+  }
+
+  rotation
+}

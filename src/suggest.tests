@@ -1,0 +1,88 @@
+import random
+import ./line { Change }
+import ./rider { Joules, Rider, Watts }
+import ./rotation { Rotation }
+import ./samples
+import ./track { LapTime }
+
+// Tries every way to finish `rotation`, and returns the best score.
+fn best_of_all(now: Situation, pace: List<LapTime>, rotation: Rotation) -> (Int, List<Int>) {
+  if rotation.halves.size == 2 * pace.size { return score(now, Plan { pace, rotation }) }
+  scores = Change.all.filter_map(change => {
+    var longer = copy rotation
+    if longer.push(change) { best_of_all(now, pace, longer) } else { none }
+  })
+
+  scores.max() else panic("the leader can always stay")
+}
+
+fn random_team(edit rng: random.Rng, laps: track.Laps) -> Situation {
+  var now = samples.at_start(laps)
+  for id in 0..4 {
+    now.riders[id].power = 330 + rng.below(130)
+    now.riders[id].reserve = 14_000 + rng.below(18_000)
+    now.reserves[id] = 1_000 * now.riders[id].reserve
+  }
+
+  now
+}
+
+test "even turns that would empty a rider are mended" {
+  now = samples.at_start(16)
+  draft = samples.plan(samples.pace(16, 14_900), [4; 8])
+  expect forecast.first_shortfall(now, draft) is not none
+  expect forecast.first_shortfall(now, better_turns(now, draft)) is none
+}
+
+test "a rider who can't last pulls out" {
+  var now = samples.at_start(16)
+  now.riders[0].power = 200
+  plan = better_turns(now, samples.plan(samples.pace(16, 15_700), [4; 8]))
+  expect forecast.first_shortfall(now, plan) is none
+  expect plan.rotation.last_line().order.sorted() == [1, 2, 3]
+}
+
+test "turns that can't be bettered are kept" {
+  now = samples.at_start(16)
+  easy = samples.plan(List.filled(16, 60_000), [4; 8])
+  expect better_turns(now, easy) == easy
+}
+
+test "over three laps, no turns are better than the suggested ones" (
+  riders: [Rider; 4],
+  spent: [u8; 4],
+  pace: [LapTime; 3],
+  last_lap: LapTime?,
+  before: [Change; 2],
+) {
+  var now = Situation { ..samples.at_start(16), riders, last_lap }
+  for id in 0..4 {
+    now.reserves[id] = 1_000 * riders[id].reserve * (255 - spent[id]) / 255
+  }
+
+  var earlier = Rotation(line.starting())
+  for change in before { _ = earlier.push(change) }
+  start = earlier.last_line()
+  draft = Plan {
+    pace: copy pace[..],
+    rotation: rotation.of_turns(start, [rotation.Turn { rider: start.leader(), halves: 6 }], 6),
+  }
+
+  expect score(now, better_turns(now, draft)) == best_of_all(now, draft.pace, Rotation(start))
+}
+
+test "over six laps, the suggestion has the best margin of all turns" {
+  var rng = random.new(each(0..4))
+  now = random_team(edit rng, 6)
+  draft = samples.plan(samples.pace(6, 13_500), [12])
+  best = best_of_all(now, draft.pace, Rotation(line.starting()))
+  expect forecast.margin(now, better_turns(now, draft)) == best.0
+}
+
+test "over 4,000 m, a much wider search gains less than 250 J" {
+  var rng = random.new(each(0..5))
+  now = random_team(edit rng, 16)
+  suggested = better_turns(now, samples.plan(samples.pace(16, 15_000), [32]))
+  floor = forecast.margin(now, suggested) + 250_000
+  expect search.best_rotation(now, suggested.pace, line.starting(), floor, 4_000) is none
+}
