@@ -56,3 +56,69 @@ test "a line that's too long closes the connection" {
     expect reply.bytes() == "ERR usage a line is at most 4096 bytes\n" and reply.is_closed()
   })
 }
+
+// Sends each request, which has to be accepted.
+fn run(requests: [Str]) {
+  for request in requests { expect ask(request).lines().last() == "OK" }
+}
+
+// The lines of the reply that begin with `word`, without that word.
+fn lines_of(reply: Str, word: Str) -> List<Text> {
+  reply.lines().filter_map(line => line.strip_prefix("{word} ").map(rest => "{rest}"))
+}
+
+fn enter_team() {
+  run([
+    "RIDER final ann 380 28",
+    "RIDER final bo 400 24",
+    "RIDER final cy 430 22",
+    "RIDER final di 370 20",
+  ])
+}
+
+test "riders are entered, corrected, replaced and put in order" {
+  with_server(() => {
+    run(["NEW final"])
+    enter_team()
+    expect ask("RIDER final eve 350 20") == "ERR full the team has four riders, so REMOVE one first"
+    expect ask("ORDER final ann bo cy eve") == "ERR missing the team has no rider called eve"
+    expect ask("ORDER final ann bo cy ann") == "ERR usage name each rider once"
+    run([
+      "RIDER final Bo 405 23.55 79 0.185",
+      "REMOVE final ann",
+      "RIDER final eve 350 20 70",
+      "ORDER final eve di bo cy",
+    ])
+    expect lines_of(ask("SHOW final"), "rider") == [
+      "eve 350 W 20 kJ 70 kg 0.2 m2",
+      "di 370 W 20 kJ 85 kg 0.2 m2",
+      "bo 405 W 23.55 kJ 79 kg 0.185 m2",
+      "cy 430 W 22 kJ 85 kg 0.2 m2",
+    ]
+    expect ask("SHOW heat") == "ERR missing there's no race called heat"
+  })
+}
+
+test "a rider's figures have to be in range" {
+  with_server(() => {
+    run(["NEW final", "RIDER final ann 50 1 30 0.1", "RIDER final ann 1000 100 200 0.5"])
+    for figures in [
+      "49 20", "1001 20", "400 0.999", "400 20000", "400 -5", "400 20 29", "400 20 80 0.51", "400",
+      "400 20 80 0.2 1",
+    ] {
+      expect ask("RIDER final bo {figures}").starts_with("ERR usage ")
+    }
+  })
+}
+
+test "when five riders are entered at once, four get a place" {
+  with_server(() => {
+    run(["NEW final"])
+    replies = simulate(
+      only: [],
+      () => tasks.map_index(5, i => send("coach-{i}", "RIDER final r{i} 400 20")),
+    )
+    expect replies.count(reply => reply.starts_with("ERR full ")) == 1
+    expect lines_of(ask("SHOW final"), "rider").size == 4
+  })
+}

@@ -1,13 +1,29 @@
 // Parses a line into a request, and checks the range of each number in it.
 import ./name { Name }
 import ./refusal { Refusal }
+import ./rider { Joules, Kilograms, Rider, SquareCentimetres, Watts }
 import ./track { Laps, Metres, Track }
 
-pub type Request = blank | create(race: Name, track: Track)
+pub type Request =
+  | blank
+  | create(race: Name, track: Track)
+  | query(race: Name, query: Query)
+  | command(race: Name, command: Command)
+
+pub type Query = show
+
+pub type Command = enter_rider(Rider) | remove_rider(Name) | set_order([Name; 4])
 
 table Verb | arguments: Str {
   new      | "race [metres laps]"
+  rider    | "race name watts kJ [kg [m2]]"
+  remove   | "race name"
+  order    | "race name name name name"
+  show     | "race"
 }
+
+type Thousandths = Decimal(3)
+type TenThousandths = Decimal(4)
 
 pub fn parse(line: [u8]) -> Request {
   text = line.utf8_lossy().lower_ascii()
@@ -17,8 +33,25 @@ pub fn parse(line: [u8]) -> Request {
   match (verb, words[1..]) {
     (:new, [race]) => :create(parse_name(race), track.olympic)
     (:new, [race, metres, laps]) => :create(parse_name(race), parse_track(metres, laps))
-    else => fail Refusal(:usage, "{verb.name.upper_ascii()} {verb.arguments}")
+    (:show, [race]) => :query(parse_name(race), :show)
+    (_, [race, ..]) => :command(parse_name(race), parse_command(verb, words[2..]))
+    else => fail usage(verb)
   }
+}
+
+fn parse_command(verb: Verb, words: [Str]) -> Command {
+  match (verb, words) {
+    (:rider, [name, power, reserve, ..]) if words.size <= 5 =>
+      :enter_rider(parse_rider(name, power, reserve, words.get(3), words.get(4)))
+    (:remove, [name]) => :remove_rider(parse_name(name))
+    (:order, [a, b, c, d]) =>
+      :set_order([parse_name(a), parse_name(b), parse_name(c), parse_name(d)])
+    else => fail usage(verb)
+  }
+}
+
+fn usage(verb: Verb) -> Refusal {
+  Refusal(:usage, "{verb.name.upper_ascii()} {verb.arguments}")
 }
 
 fn parse_name(word: Str) -> Name {
@@ -34,4 +67,31 @@ fn read_track(metres_word: Str, laps_word: Str) -> Track? {
   laps = try Laps.of(try laps_word.parse_digits(10))
   fits = track.shortest_lap_metres * laps <= metres <= track.longest_lap_metres * laps
   if fits { Track { metres, laps } } else { none }
+}
+
+fn parse_rider(name: Str, power: Str, reserve: Str, mass: Str?, drag_area: Str?) -> Rider {
+  var rider = Rider {
+    name: parse_name(name),
+    power: read_power(power) else fail Refusal(:usage, "power is 50 to 1000 whole watts"),
+    reserve: read_reserve(reserve) else fail Refusal(:usage, "a reserve is 1 to 100 kJ"),
+  }
+
+  if mass is some(word) {
+    rider.mass =
+      read_mass(word) else fail Refusal(:usage, "mass is 30 to 200 whole kg, with the bike")
+  }
+
+  if drag_area is some(word) {
+    rider.drag_area = read_drag_area(word) else fail Refusal(:usage, "a drag area is 0.1 to 0.5 m2")
+  }
+
+  rider
+}
+
+fn read_power(word: Str) -> Watts? { Watts.of(try word.parse_digits(10)) }
+fn read_reserve(word: Str) -> Joules? { Joules.of((try Thousandths.read(word)).units) }
+fn read_mass(word: Str) -> Kilograms? { Kilograms.of(try word.parse_digits(10)) }
+
+fn read_drag_area(word: Str) -> SquareCentimetres? {
+  SquareCentimetres.of((try TenThousandths.read(word)).units)
 }

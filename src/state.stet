@@ -17,6 +17,12 @@ pub State is saved_state.Stored {
   fn rules(_before: State, _after: State, edit _tx: saved_state.Tx) {}
 }
 
+pub fn State.race(self, name: Name) -> Race {
+  @races.get(name) else fail Refusal(:missing, "there's no race called {name}")
+}
+
+pub fn State.replace(edit self, name: Name, take race: Race) { @races.put(name, race) }
+
 pub fn State.add(edit self, name: Name, take race: Race) {
   if @races.has(name) {
     fail Refusal(:exists, "there's already a race called {name}")

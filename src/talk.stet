@@ -3,9 +3,11 @@ import error
 import net
 import server/listener
 import server/rules
+import ./commands
 import ./protocol { Request }
 import ./race { Race }
 import ./refusal { Refusal }
+import ./report
 import ./state { database }
 
 const max_line_size = 4_096
@@ -46,6 +48,14 @@ fn respond(request: Request) -> Text {
     :blank => ""
     :create(name, track) => {
       database.change(rules.no_caller(), (state, _) => state.add(name, Race(track)))
+      "OK\n"
+    }
+    :query(name, :show) => report.show(name, database.state().race(name)) + "OK\n"
+    :command(name, command) => {
+      database.change(
+        rules.no_caller(),
+        (state, _) => state.replace(name, commands.apply(state.race(name), command)),
+      )
       "OK\n"
     }
   }

@@ -1,0 +1,14 @@
+// Carries out a command that changes a race. Nothing here waits.
+import ./protocol { Command }
+import ./race { Race }
+
+// Returns the changed race, so a command that's refused partway changes nothing.
+pub fn apply(take race: Race, command: Command) -> Race {
+  match command {
+    :enter_rider(rider) => race.enter_rider(rider)
+    :remove_rider(name) => race.remove_rider(name)
+    :set_order(names) => race.set_order(names)
+  }
+
+  race
+}
