@@ -8,6 +8,8 @@ pub fn apply(take race: Race, command: Command) -> Race {
     :enter_rider(rider) => race.enter_rider(rider)
     :remove_rider(name) => race.remove_rider(name)
     :set_order(names) => race.set_order(names)
+    :set_pace(speeds) => race.set_pace(speeds)
+    :set_turns(turns) => race.set_turns(turns)
   }
 
   race

@@ -122,3 +122,50 @@ test "when five riders are entered at once, four get a place" {
     expect lines_of(ask("SHOW final"), "rider").size == 4
   })
 }
+
+fn with_team(scenario: fn()) {
+  with_server(() => {
+    run(["NEW final"])
+    enter_team()
+    scenario()
+  })
+}
+
+test "the last speed of a pace holds to the finish" {
+  with_server(() => {
+    run(["NEW short 1000 4"])
+    expect lines_of(ask("SHOW short"), "pace") == ["50 50 50 50"]
+    run(["PACE short 43 60.25"])
+    expect ask("PACE short 50 50 50 50 50") == "ERR distance give 1 to 4 speeds"
+    for speed in ["9.99", "100.01", "60.001", "fast", ""] {
+      expect ask("PACE short {speed}").starts_with("ERR usage ")
+    }
+
+    expect lines_of(ask("SHOW short"), "pace") == ["43 60.25 60.25 60.25"]
+    expect ask("TURNS short ann:4") == "ERR incomplete enter four riders first"
+  })
+}
+
+test "turns are taken only if they fit the distance and the rotation" {
+  with_team(() => {
+    turns = "ann:1.5 bo:2 cy:2.5 di:2 out ann:3 bo:2 cy:2.5 ann:0.5"
+    run(["TURNS final {turns}"])
+    for (bad, reply) in [
+      ("ann:8 bo:7.5", "distance the turns add up to 15.5 laps, not 16"),
+      ("ann:8 bo:8.5", "distance the turns add up to 16.5 laps, not 16"),
+      ("bo:16", "rotation turn 1 belongs to ann"),
+      ("ann:8 cy:8", "rotation turn 2 belongs to bo"),
+      ("ann:4 out bo:3 cy:3 di:3 ann:3", "rotation turn 5 belongs to bo"),
+      ("ann:4 out bo:4 out cy:8", "rotation three riders have to finish"),
+      ("eve:16", "missing the team has no rider called eve"),
+      ("ann:16 out", `usage "out" needs a turn after it`),
+      ("ann:8 out out bo:8", "usage a turn is name:laps, in whole or half laps"),
+      ("ann:16 bo:0", "usage a turn is name:laps, in whole or half laps"),
+      ("ann:8.2 bo:7.8", "usage a turn is name:laps, in whole or half laps"),
+    ] {
+      expect ask("TURNS final {bad}") == "ERR {reply}"
+    }
+
+    expect lines_of(ask("SHOW final"), "turns") == [turns]
+  })
+}

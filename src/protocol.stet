@@ -1,8 +1,10 @@
 // Parses a line into a request, and checks the range of each number in it.
 import ./name { Name }
+import ./race { NamedTurn }
 import ./refusal { Refusal }
 import ./rider { Joules, Kilograms, Rider, SquareCentimetres, Watts }
-import ./track { Laps, Metres, Track }
+import ./rotation { HalfLaps }
+import ./track { KilometresPerHour, Laps, Metres, Speed, Track }
 
 pub type Request =
   | blank
@@ -12,16 +14,24 @@ pub type Request =
 
 pub type Query = show
 
-pub type Command = enter_rider(Rider) | remove_rider(Name) | set_order([Name; 4])
+pub type Command =
+  | enter_rider(Rider)
+  | remove_rider(Name)
+  | set_order([Name; 4])
+  | set_pace(List<Speed>)
+  | set_turns(List<NamedTurn>)
 
 table Verb | arguments: Str {
   new      | "race [metres laps]"
   rider    | "race name watts kJ [kg [m2]]"
   remove   | "race name"
   order    | "race name name name name"
+  pace     | "race km/h..."
+  turns    | "race [out] name:laps..."
   show     | "race"
 }
 
+type Tenths = Decimal(1)
 type Thousandths = Decimal(3)
 type TenThousandths = Decimal(4)
 
@@ -46,6 +56,8 @@ fn parse_command(verb: Verb, words: [Str]) -> Command {
     (:remove, [name]) => :remove_rider(parse_name(name))
     (:order, [a, b, c, d]) =>
       :set_order([parse_name(a), parse_name(b), parse_name(c), parse_name(d)])
+    (:pace, [_, ..]) => :set_pace(words.map(word => parse_speed(word)))
+    (:turns, [_, ..]) => :set_turns(parse_turns(words))
     else => fail usage(verb)
   }
 }
@@ -94,4 +106,35 @@ fn read_mass(word: Str) -> Kilograms? { Kilograms.of(try word.parse_digits(10)) 
 
 fn read_drag_area(word: Str) -> SquareCentimetres? {
   SquareCentimetres.of((try TenThousandths.read(word)).units)
+}
+
+fn parse_speed(word: Str) -> Speed {
+  read_speed(word) else fail Refusal(:usage, "a speed is 10 to 100 km/h, to two places")
+}
+
+fn read_speed(word: Str) -> Speed? { Speed.of(try KilometresPerHour.read(word)) }
+
+// Reads words such as "ann:1.5 bo:2 out cy:1", where Bo leaves the race after leading.
+fn parse_turns(words: [Str]) -> List<NamedTurn> {
+  var turns = List<NamedTurn>(), after_pull_out = false
+  for word in words {
+    if word == "out" and not after_pull_out {
+      after_pull_out = true
+      continue
+    }
+
+    (name, laps) = word.cut(':')
+    halves =
+      read_halves(laps) else fail Refusal(:usage, "a turn is name:laps, in whole or half laps")
+    turns.push(NamedTurn { rider: parse_name(name), halves, after_pull_out })
+    after_pull_out = false
+  }
+
+  if after_pull_out { fail Refusal(:usage, "\"out\" needs a turn after it") }
+  turns
+}
+
+fn read_halves(laps: Str?) -> HalfLaps? {
+  tenths = (try Tenths.read(try laps)).units
+  if tenths % 5 == 0 { HalfLaps.of(tenths / 5) } else { none }
 }

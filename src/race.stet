@@ -1,19 +1,49 @@
 // One race, and the rules for changing it. Other modules can't write its fields.
+import arrays
 import server/store
+import ./effort
+import ./forecast { Plan, Situation }
 import ./line { RiderId, team_size }
 import ./name { Name }
 import ./refusal { Refusal }
 import ./rider { Rider }
-import ./track { Track }
+import ./rotation { HalfLaps, Rotation, Turn }
+import ./track { LapTime, Speed, Track }
+
+const first_draft_speed: Speed = 50
+
+// A turn as the coach writes it.
+pub data NamedTurn { rider: Name, halves: HalfLaps, after_pull_out: Bool }
 
 pub type Race {
   pub readonly track: Track,
   pub readonly riders: List<Rider> = [],  // In their starting order.
+  pub readonly plan: Plan,
 } where riders.size <= team_size
+  // **Distance.** The plan covers the race exactly.
+  claim @plan.pace.size == @track.laps
 
 pub Race is store.Row
 
-pub fn Race.new(track: Track) -> Race { Race { track } }
+pub fn Race.new(track: Track) -> Race {
+  pace = List.filled(track.laps, track.lap_time(first_draft_speed))
+  Race { track, plan: Plan { pace, rotation: rotation.lap_each(track.laps) } }
+}
+
+pub fn Race.has_team(self) -> Bool { @riders.size == team_size }
+
+fn Race.check_team(self) {
+  if not @has_team() { fail Refusal(:incomplete, "enter four riders first") }
+}
+
+// The team as it begins the plan.
+pub fn Race.situation(self) -> Situation {
+  require @has_team()
+
+  riders = [@riders[0], @riders[1], @riders[2], @riders[3]]
+  reserves = arrays.map(riders, rider => effort.full_reserve(rider))
+  Situation { track: @track, riders, reserves, last_lap: none }
+}
 
 pub fn Race.rider_id(self, name: Name) -> RiderId {
   @riders.find_where(rider => rider.name == name)
@@ -42,4 +72,44 @@ pub fn Race.set_order(edit self, names: [Name; team_size]) {
   var ordered = List<Rider>()
   for name in names { ordered.push(@riders[@rider_id(name)]) }
   @riders = ordered
+}
+
+// ## The plan
+
+// Sets a speed for each lap. The last one given holds to the finish.
+pub fn Race.set_pace(edit self, speeds: [Speed]) {
+  laps = @plan.pace.size
+  if not 1 <= speeds.size <= laps { fail Refusal(:distance, "give 1 to {laps} speeds") }
+  @plan.pace = List.filled_by(laps, lap => @track.lap_time(speeds[min(lap, speeds.size - 1)]))
+}
+
+pub fn Race.set_turns(edit self, turns: [NamedTurn]) {
+  @check_team()
+  @plan.rotation = @lay_out(turns, @plan.pace.size)
+}
+
+// Lays the turns out over this many laps, from where the team is now.
+fn Race.lay_out(self, named: [NamedTurn], laps: Size) -> Rotation {
+  claim if succeeds {
+    result.start == @plan.rotation.start and result.halves.size == 2 * laps
+  }
+
+  var turns = List<Turn>()
+  for turn in named {
+    turns.push(Turn {
+      rider: @rider_id(turn.rider),
+      halves: turn.halves,
+      after_pull_out: turn.after_pull_out,
+    })
+  }
+
+  rotation.of_turns(@plan.rotation.start, turns, 2 * laps) catch bad {
+    fail match bad {
+      :wrong_distance(halves) =>
+        Refusal(:distance, "the turns add up to {track.laps_text(halves)} laps, not {laps}")
+      :out_of_order(turn, expected) =>
+        Refusal(:rotation, "turn {turn + 1} belongs to {@riders[expected].name}")
+      :too_few_riders => Refusal(:rotation, "three riders have to finish")
+    }
+  }
 }

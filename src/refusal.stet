@@ -1,11 +1,14 @@
 // Why a request was refused. The coach gets "ERR", the kind's name and the message.
 
 pub type Kind =
-  | unknown  // There's no such command.
-  | usage    // The arguments don't fit the command, or one is out of range.
-  | missing  // There's no such race or rider.
-  | exists   // A race already has that name.
-  | full     // There's no room for another race or rider.
+  | unknown     // There's no such command.
+  | usage       // The arguments don't fit the command, or one is out of range.
+  | missing     // There's no such race or rider.
+  | exists      // A race already has that name.
+  | incomplete  // The team doesn't have four riders yet.
+  | distance    // The laps or the turns don't add up to the distance that's left.
+  | rotation    // The turns are out of order, or leave fewer than three riders.
+  | full        // There's no room for another race or rider.
 
 pub data Refusal { kind: Kind, message: Text }
 

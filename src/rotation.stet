@@ -78,6 +78,16 @@ fn opening_change(before: Line, turn: Turn, is_first: Bool) -> Change {
   if is_first and turn.rider == before.leader() { :stay } else { :swing }
 }
 
+// Turns of one lap each, as a first draft.
+pub fn lap_each(laps: track.Laps) -> Rotation {
+  claim result.halves.size == 2 * laps
+
+  turns = List.filled_by(laps, lap => Turn { rider: lap % line.team_size, halves: 2 })
+  of_turns(line.starting(), turns, 2 * laps) catch _ {
+    panic("the four riders take a lap each, in order")
+  }
+}
+
 pub fn Rotation.turns(self) -> List<Turn> {
   require @halves.size <= 2 * track.max_laps
 

@@ -17,4 +17,18 @@ pub const olympic = Track { metres: 4_000, laps: 16 }
 pub type LapTime = Int where 3_600 <= it <= 180_000
 
 // Riders change in the bankings, so a turn is a whole number of half laps.
-pub fn Track.halves(self) -> Int { 2 * @laps }
+pub fn laps_text(halves: Int) -> Text {
+  if halves % 2 == 0 { "{halves / 2}" } else { "{halves / 2}.5" }
+}
+
+pub type KilometresPerHour = Decimal(2)
+pub type Speed = KilometresPerHour where 10 <= it <= 100
+
+// The time of a lap at this speed, to the nearest millisecond.
+pub fn Track.lap_time(self, speed: Speed) -> LapTime {
+  (@metres * 720_000 / (@laps * speed.units) + 1) / 2
+}
+
+pub fn Track.speed(self, lap_time: LapTime) -> KilometresPerHour {
+  KilometresPerHour.units((@metres * 720_000 / (@laps * lap_time) + 1) / 2)
+}
