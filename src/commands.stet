@@ -1,6 +1,18 @@
-// Carries out a command that changes a race. Nothing here waits.
-import ./protocol { Command }
+// Carries out the requests about one race. Nothing here waits.
+import ./name { Name }
+import ./protocol { Command, Query }
 import ./race { Race }
+import ./report
+
+pub fn answer(name: Name, race: Race, query: Query) -> Text {
+  match query {
+    :show => report.show(name, race)
+    :chart => {
+      race.check_team()
+      report.chart(race)
+    }
+  }
+}
 
 // Returns the changed race, so a command that's refused partway changes nothing.
 pub fn apply(take race: Race, command: Command) -> Race {

@@ -20,9 +20,6 @@ pub data Situation {
 pub data Plan { pace: List<LapTime>, rotation: Rotation }
   where pace.size <= track.max_laps and rotation.halves.size == 2 * pace.size
 
-// A rider whose reserve would be below zero after `halves` half laps of a plan.
-pub data Shortfall { rider: RiderId, halves: Size }
-
 // None for a rider who has left the race.
 fn shelter(half: Half, id: RiderId) -> Shelter? {
   claim (result is none) == not half.line.order.has(id)
@@ -96,18 +93,22 @@ pub spec fn nobody_runs_out(now: Situation, plan: Plan) -> Bool {
   }
 }
 
-// The first rider who would run out, or none if the plan holds.
-pub fn first_shortfall(now: Situation, plan: Plan) -> Shortfall? {
-  claim (result is none) == nobody_runs_out(now, plan)
-  claim if result is some(short) { modeled_reserve(now, plan, short.rider, short.halves) < 0 }
+pub fn holds(now: Situation, plan: Plan) -> Bool {
+  claim result == nobody_runs_out(now, plan)
 
-  for at, row in reserves(now, plan) {
-    if row.find_where(left => left < 0) is some(id) {
-      return Shortfall { rider: id, halves: at + 1 }
-    }
+  reserves(now, plan).all(row => row.all(left => left >= 0))
+}
+
+// How many half laps of the plan it takes to put a rider below zero, or none if they last.
+pub fn runs_out_after(now: Situation, plan: Plan, id: RiderId) -> Size? {
+  claim (result is none)
+    == every halves in 1..=plan.rotation.halves.size { modeled_reserve(now, plan, id, halves) >= 0 }
+  claim if result is some(first) {
+    modeled_reserve(now, plan, id, first) < 0
+      and every halves in 1..first { modeled_reserve(now, plan, id, halves) >= 0 }
   }
 
-  none
+  (try reserves(now, plan).find_where(row => row[id] < 0)) + 1
 }
 
 // **The harm.** However recovery is modeled, a plan that holds never asks a rider for more work

@@ -16,21 +16,21 @@ test "the leader spends, and sheltered riders recover" {
   expect joules(rows[3]) == [24_196, 20_928, 22_000, 20_000]
 }
 
-test "the first rider to run out is named, with where" {
+test "a rider runs out in the first half lap that they can't pay for" {
   // Ann has 16,227 J after two laps alone, and then spends 1,582 J in each half lap.
   now = samples.at_start(16)
-  expect first_shortfall(now, samples.plan(samples.pace(16, 15_000), [32]))
-    == Shortfall { rider: 0, halves: 15 }
-  expect first_shortfall(now, samples.plan(samples.pace(16, 15_500), [4; 8])) is none
+  alone = samples.plan(samples.pace(16, 15_000), [32])
+  expect runs_out_after(now, alone, 0) == 15 and runs_out_after(now, alone, 2) is none
+  expect holds(now, samples.plan(samples.pace(16, 15_500), [4; 8]))
 }
 
 test "a reserve of exactly zero holds, and a millijoule less doesn't" {
   plan = samples.plan([15_000], [2])
   var now = flying_start()
   now.reserves[0] -= reserves(now, plan)[1][0]
-  expect first_shortfall(now, plan) is none
+  expect holds(now, plan)
   now.reserves[0] -= 1
-  expect first_shortfall(now, plan) == Shortfall { rider: 0, halves: 2 }
+  expect not holds(now, plan) and runs_out_after(now, plan, 0) == 2
 }
 
 test "running out counts even if the rider recovers by the finish" {
@@ -38,7 +38,7 @@ test "running out counts even if the rider recovers by the finish" {
   now.reserves[0] = 3_000_000
   plan = samples.plan([15_000, 20_000, 20_000], [2, 4])
   expect reserves(now, plan)[5][0] > 0
-  expect first_shortfall(now, plan) == Shortfall { rider: 0, halves: 2 }
+  expect not holds(now, plan) and runs_out_after(now, plan, 0) == 2
 }
 
 test "a rider who has pulled out spends nothing more" {

@@ -169,3 +169,37 @@ test "turns are taken only if they fit the distance and the rotation" {
     expect lines_of(ask("SHOW final"), "turns") == [turns]
   })
 }
+
+const even_turns = "ann:2 bo:2 cy:2 di:2 ann:2 bo:2 cy:2 di:2"
+
+test "each change is answered with who would run out" {
+  with_team(() => {
+    run(["PACE final 43 60.5"])
+    expect ask("TURNS final {even_turns}").lines() == [
+      "turns {even_turns}",
+      "lowest ann:7.66 bo:4.93 cy:8.38 di:-2.10 kJ",
+      "runs-out di by 3875 m",
+      "finish 4:04.070 with 4 riders, timed on bo",
+      "status draft",
+      "OK",
+    ]
+    expect lines_of(ask("PACE final 43 58"), "runs-out").is_empty()
+    expect ask("REMOVE final di") == "status incomplete, with 3 of 4 riders\nOK"
+    expect ask("CHART final") == "ERR incomplete enter four riders first"
+  })
+}
+
+test "the chart has a row for each half lap" {
+  with_server(() => {
+    run(["NEW final 667 2"])
+    enter_team()
+    run(["PACE final 45 60", "TURNS final ann:1 bo:0.5 out cy:0.5"])
+    expect lines_of(ask("CHART final"), "chart") == [
+      "metres   km/h  leader    ann     bo     cy     di",
+      "   166  45.00  ann     26.26  23.66  22.00  19.63",
+      "   333  45.00  ann     24.53  23.32  22.00  19.27",
+      "   500  60.00  bo      21.07  18.62  19.67  17.03",
+      "   667  60.00  cy      18.94      -  15.27  14.11",
+    ]
+  })
+}

@@ -12,7 +12,7 @@ pub type Request =
   | query(race: Name, query: Query)
   | command(race: Name, command: Command)
 
-pub type Query = show
+pub type Query = show | chart
 
 pub type Command =
   | enter_rider(Rider)
@@ -28,6 +28,7 @@ table Verb | arguments: Str {
   order    | "race name name name name"
   pace     | "race km/h..."
   turns    | "race [out] name:laps..."
+  chart    | "race"
   show     | "race"
 }
 
@@ -44,6 +45,7 @@ pub fn parse(line: [u8]) -> Request {
     (:new, [race]) => :create(parse_name(race), track.olympic)
     (:new, [race, metres, laps]) => :create(parse_name(race), parse_track(metres, laps))
     (:show, [race]) => :query(parse_name(race), :show)
+    (:chart, [race]) => :query(parse_name(race), :chart)
     (_, [race, ..]) => :command(parse_name(race), parse_command(verb, words[2..]))
     else => fail usage(verb)
   }

@@ -32,7 +32,7 @@ pub fn Race.new(track: Track) -> Race {
 
 pub fn Race.has_team(self) -> Bool { @riders.size == team_size }
 
-fn Race.check_team(self) {
+pub fn Race.check_team(self) {
   if not @has_team() { fail Refusal(:incomplete, "enter four riders first") }
 }
 

@@ -1,19 +1,96 @@
 // The lines that a coach reads. Each begins with a word in lower case that says what it holds.
+import unicode
+import ./forecast { Energies }
+import ./line { Line }
 import ./name { Name }
 import ./race { Race }
 import ./rider { Rider }
 import ./rotation { Rotation }
-import ./track
+import ./track { LapTime }
 
+type Hundredths = Decimal(2)
 type Thousandths = Decimal(3)
 type TenThousandths = Decimal(4)
 
 pub fn show(name: Name, race: Race) -> Text {
   var out = "race {name} {race.track.metres} m {race.track.laps} laps\n"
   for rider in race.riders { out.add(rider_line(rider)) }
-  out.add(pace_line(race))
-  if race.has_team() { out.add(turns_line(race, "turns", race.plan.rotation)) }
-  out
+  out + pace_line(race) + outlook(race)
+}
+
+// What the plan leads to. This is also the reply to each change.
+pub fn outlook(race: Race) -> Text {
+  if not race.has_team() {
+    return "status incomplete, with {race.riders.size} of 4 riders\n"
+  }
+
+  forecast_lines(race) + "status draft\n"
+}
+
+fn forecast_lines(race: Race) -> Text {
+  now = race.situation()
+  riding = race.plan.rotation.start.order
+  var out = "turns {turns_text(race, race.plan.rotation)}\nlowest"
+  for place, low in forecast.lows(now, race.plan) {
+    out.add(" {race.riders[riding[place]].name}:{kilojoules(low)}")
+  }
+
+  out.add(" kJ\n")
+  for id in riding {
+    halves = forecast.runs_out_after(now, race.plan, id) else continue
+    out.add("runs-out {race.riders[id].name} by {race.track.metres_after(halves)} m\n")
+  }
+
+  out + finish_line(race)
+}
+
+fn finish_line(race: Race) -> Text {
+  order = race.plan.rotation.last_line().order
+  time = race.plan.pace.sum()
+  third = race.riders[order[line.finishers - 1]].name
+  "finish {clock(time)} with {order.size} riders, timed on {third}\n"
+}
+
+// A row for each half lap, with its leader and what each rider has left after it.
+pub fn chart(race: Race) -> Text {
+  var heading: List<Text> = ["metres", "km/h", "leader"]
+  for rider in race.riders { heading.push(rider.name) }
+  var rows: List<List<Text>> = [heading]
+  for at, reserves in forecast.reserves(race.situation(), race.plan) {
+    rows.push(
+      chart_row(race, at + 1, race.plan.pace[at / 2], race.plan.rotation.halves[at].line, reserves)
+    )
+  }
+
+  columns = unicode.format_table(rows, [:right, :right, :left, :right, :right, :right, :right])
+  columns.lines().map(row => "chart {row}\n").join("")
+}
+
+fn chart_row(
+  race: Race,
+  halves: Int,
+  lap_time: LapTime,
+  riding: Line,
+  reserves: Energies,
+) -> List<Text> {
+  var row: List<Text> = [
+    "{race.track.metres_after(halves)}",
+    race.track.speed(lap_time).text(),
+    race.riders[riding.leader()].name,
+  ]
+  for id in 0..line.team_size {
+    row.push(if riding.order.has(id) { kilojoules(reserves[id]) } else { "-" })
+  }
+
+  row
+}
+
+// This rounds down, so that a reserve below zero never looks like zero.
+fn kilojoules(millijoules: Int) -> Text { Hundredths.units(millijoules.floor_div(10_000)).text() }
+
+fn clock(milliseconds: Int) -> Text {
+  seconds = milliseconds / 1_000
+  "{seconds / 60}:{(seconds % 60).zero_pad(2)}.{(milliseconds % 1_000).zero_pad(3)}"
 }
 
 fn rider_line(rider: Rider) -> Text {
@@ -28,12 +105,12 @@ fn pace_line(race: Race) -> Text {
 }
 
 // The turns are written as TURNS reads them.
-fn turns_line(race: Race, label: Str, rotation: Rotation) -> Text {
-  var out = "{label}"
+fn turns_text(race: Race, rotation: Rotation) -> Text {
+  var words = List<Text>()
   for turn in rotation.turns() {
-    if turn.after_pull_out { out.add(" out") }
-    out.add(" {race.riders[turn.rider].name}:{track.laps_text(turn.halves)}")
+    if turn.after_pull_out { words.push("out") }
+    words.push("{race.riders[turn.rider].name}:{track.laps_text(turn.halves)}")
   }
 
-  out + "\n"
+  words.join(" ")
 }

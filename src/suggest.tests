@@ -30,15 +30,15 @@ fn random_team(edit rng: random.Rng, laps: track.Laps) -> Situation {
 test "even turns that would empty a rider are mended" {
   now = samples.at_start(16)
   draft = samples.plan(samples.pace(16, 14_900), [4; 8])
-  expect forecast.first_shortfall(now, draft) is not none
-  expect forecast.first_shortfall(now, better_turns(now, draft)) is none
+  expect not forecast.holds(now, draft)
+  expect forecast.holds(now, better_turns(now, draft))
 }
 
 test "a rider who can't last pulls out" {
   var now = samples.at_start(16)
   now.riders[0].power = 200
   plan = better_turns(now, samples.plan(samples.pace(16, 15_700), [4; 8]))
-  expect forecast.first_shortfall(now, plan) is none
+  expect forecast.holds(now, plan)
   expect plan.rotation.last_line().order.sorted() == [1, 2, 3]
 }
 

@@ -4,7 +4,8 @@ import net
 import server/listener
 import server/rules
 import ./commands
-import ./protocol { Request }
+import ./name { Name }
+import ./protocol { Command, Request }
 import ./race { Race }
 import ./refusal { Refusal }
 import ./report
@@ -50,15 +51,18 @@ fn respond(request: Request) -> Text {
       database.change(rules.no_caller(), (state, _) => state.add(name, Race(track)))
       "OK\n"
     }
-    :query(name, :show) => report.show(name, database.state().race(name)) + "OK\n"
-    :command(name, command) => {
-      database.change(
-        rules.no_caller(),
-        (state, _) => state.replace(name, commands.apply(state.race(name), command)),
-      )
-      "OK\n"
-    }
+    :query(name, query) => commands.answer(name, database.state().race(name), query) + "OK\n"
+    :command(name, command) => report.outlook(change_race(name, command)) + "OK\n"
   }
+}
+
+// Returns the race as it was saved.
+fn change_race(name: Name, command: Command) -> Race {
+  database.change(rules.no_caller(), (state, _) => {
+    changed = commands.apply(state.race(name), command)
+    state.replace(name, changed)
+    changed
+  })
 }
 
 pub fn send_goodbye(socket: net.Conn, reason: listener.EndReason) {

@@ -32,3 +32,6 @@ pub fn Track.lap_time(self, speed: Speed) -> LapTime {
 pub fn Track.speed(self, lap_time: LapTime) -> KilometresPerHour {
   KilometresPerHour.units((@metres * 720_000 / (@laps * lap_time) + 1) / 2)
 }
+
+// How far the team has gone after this many half laps, in whole metres.
+pub fn Track.metres_after(self, halves: Int) -> Int { @metres * halves / (2 * @laps) }
