@@ -22,6 +22,7 @@ pub fn apply(take race: Race, command: Command) -> Race {
     :set_order(names) => race.set_order(names)
     :set_pace(speeds) => race.set_pace(speeds)
     :set_turns(turns) => race.set_turns(turns)
+    :approve => race.approve()
   }
 
   race

@@ -17,6 +17,7 @@ pub type Line {
   pub readonly order: List<RiderId>,
   pub readonly has_led: Bool,  // Whether the first rider has led for half a lap, and so may change.
 } where finishers <= order.size <= team_size
+  // **Finishers.** Nobody is counted twice, so every line has at least three different riders.
   claim every i in 0..@order.size {
     every j in 0..i { @order[i] != @order[j] }
   }

@@ -203,3 +203,44 @@ test "the chart has a row for each half lap" {
     ]
   })
 }
+
+fn status() -> Text { lines_of(ask("SHOW final"), "status").join("") }
+
+test "a plan is approved only if nobody runs out" {
+  with_team(() => {
+    run(["PACE final 43 60.5", "TURNS final {even_turns}"])
+    expect ask("APPROVE final") == "ERR reserve a rider would run out"
+    expect status() == "draft"
+    run(["PACE final 43 58", "APPROVE final"])
+    expect status() == "approved"
+
+    run(["NEW empty"])
+    expect ask("APPROVE empty") == "ERR incomplete enter four riders first"
+  })
+}
+
+test "a change withdraws the approval, and a refused one doesn't" {
+  with_team(() => {
+    for change in [
+      "PACE final 51",
+      "TURNS final {even_turns}",
+      "RIDER final di 371 20",
+      "ORDER final bo ann cy di",
+    ] {
+      run(["APPROVE final"])
+      expect ask("TURNS final ann:1").starts_with("ERR ") and status() == "approved"
+      run([change])
+      expect status() == "draft"
+    }
+  })
+}
+
+test "an approval that races with a faster pace never covers it" {
+  with_team(() => {
+    _ = simulate(
+      only: [],
+      () => tasks.map(["APPROVE final", "PACE final 70"], request => send(request, request)),
+    )
+    expect status() == "draft"
+  })
+}

@@ -20,6 +20,7 @@ pub type Command =
   | set_order([Name; 4])
   | set_pace(List<Speed>)
   | set_turns(List<NamedTurn>)
+  | approve
 
 table Verb | arguments: Str {
   new      | "race [metres laps]"
@@ -28,6 +29,7 @@ table Verb | arguments: Str {
   order    | "race name name name name"
   pace     | "race km/h..."
   turns    | "race [out] name:laps..."
+  approve  | "race"
   chart    | "race"
   show     | "race"
 }
@@ -60,6 +62,7 @@ fn parse_command(verb: Verb, words: [Str]) -> Command {
       :set_order([parse_name(a), parse_name(b), parse_name(c), parse_name(d)])
     (:pace, [_, ..]) => :set_pace(words.map(word => parse_speed(word)))
     (:turns, [_, ..]) => :set_turns(parse_turns(words))
+    (:approve, []) => :approve
     else => fail usage(verb)
   }
 }

@@ -15,13 +15,24 @@ const first_draft_speed: Speed = 50
 // A turn as the coach writes it.
 pub data NamedTurn { rider: Name, halves: HalfLaps, after_pull_out: Bool }
 
+pub type Stage = drafting | signed_off
+
 pub type Race {
   pub readonly track: Track,
   pub readonly riders: List<Rider> = [],  // In their starting order.
   pub readonly plan: Plan,
+  pub readonly stage: Stage = :drafting,
 } where riders.size <= team_size
   // **Distance.** The plan covers the race exactly.
   claim @plan.pace.size == @track.laps
+  claim @stage is :drafting or @riders.size == team_size
+
+  // An approval doesn't outlast a change to what was approved.
+  claim every method {
+    if old @stage is :signed_off and @stage is :signed_off {
+      @plan == old @plan and @riders == old @riders
+    }
+  }
 
 pub Race is store.Row
 
@@ -63,14 +74,21 @@ pub fn Race.enter_rider(edit self, take rider: Rider) {
 
     @riders.push(rider)
   }
+
+  @withdraw_approval()
 }
 
-pub fn Race.remove_rider(edit self, name: Name) { _ = @riders.remove(@rider_id(name)) }
+pub fn Race.remove_rider(edit self, name: Name) {
+  id = @rider_id(name)
+  @withdraw_approval()
+  _ = @riders.remove(id)
+}
 
 pub fn Race.set_order(edit self, names: [Name; team_size]) {
   if Set.of(names).size != team_size { fail Refusal(:usage, "name each rider once") }
   var ordered = List<Rider>()
   for name in names { ordered.push(@riders[@rider_id(name)]) }
+  @withdraw_approval()
   @riders = ordered
 }
 
@@ -80,12 +98,15 @@ pub fn Race.set_order(edit self, names: [Name; team_size]) {
 pub fn Race.set_pace(edit self, speeds: [Speed]) {
   laps = @plan.pace.size
   if not 1 <= speeds.size <= laps { fail Refusal(:distance, "give 1 to {laps} speeds") }
+  @withdraw_approval()
   @plan.pace = List.filled_by(laps, lap => @track.lap_time(speeds[min(lap, speeds.size - 1)]))
 }
 
 pub fn Race.set_turns(edit self, turns: [NamedTurn]) {
   @check_team()
-  @plan.rotation = @lay_out(turns, @plan.pace.size)
+  laid_out = @lay_out(turns, @plan.pace.size)
+  @withdraw_approval()
+  @plan.rotation = laid_out
 }
 
 // Lays the turns out over this many laps, from where the team is now.
@@ -112,4 +133,27 @@ fn Race.lay_out(self, named: [NamedTurn], laps: Size) -> Rotation {
       :too_few_riders => Refusal(:rotation, "three riders have to finish")
     }
   }
+}
+
+// ## Approval
+
+pub fn Race.approve(edit self) {
+  claim succeeds == (old @has_team() and forecast.nobody_runs_out(old @situation(), old @plan))
+  claim if succeeds { @is_approved() and @plan == old @plan }
+
+  @check_team()
+  if not forecast.holds(@situation(), @plan) { fail Refusal(:reserve, "a rider would run out") }
+  @stage = :signed_off
+}
+
+fn Race.withdraw_approval(edit self) { @stage = :drafting }
+
+// The forecast is made afresh, so a saved plan isn't taken on trust if the model has changed.
+pub fn Race.is_approved(self) -> Bool {
+  // **Reserves.** An approved plan never takes a modeled reserve below zero.
+  claim if result {
+    @has_team() and forecast.nobody_runs_out(@situation(), @plan)
+  }
+
+  @stage is :signed_off and forecast.holds(@situation(), @plan)
 }

@@ -8,6 +8,7 @@ pub type Kind =
   | incomplete  // The team doesn't have four riders yet.
   | distance    // The laps or the turns don't add up to the distance that's left.
   | rotation    // The turns are out of order, or leave fewer than three riders.
+  | reserve     // A rider would run out.
   | full        // There's no room for another race or rider.
 
 pub data Refusal { kind: Kind, message: Text }

@@ -24,7 +24,11 @@ pub fn outlook(race: Race) -> Text {
     return "status incomplete, with {race.riders.size} of 4 riders\n"
   }
 
-  forecast_lines(race) + "status draft\n"
+  forecast_lines(race) + "status {status(race)}\n"
+}
+
+fn status(race: Race) -> Str {
+  if race.is_approved() { "approved" } else { "draft" }
 }
 
 fn forecast_lines(race: Race) -> Text {
