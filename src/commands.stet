@@ -11,6 +11,7 @@ pub fn answer(name: Name, race: Race, query: Query) -> Text {
       race.check_team()
       report.chart(race)
     }
+    :suggest => report.suggestion(race, apply(race, :adopt))
   }
 }
 
@@ -22,6 +23,7 @@ pub fn apply(take race: Race, command: Command) -> Race {
     :set_order(names) => race.set_order(names)
     :set_pace(speeds) => race.set_pace(speeds)
     :set_turns(turns) => race.set_turns(turns)
+    :adopt => race.adopt_suggestion()
     :approve => race.approve()
   }
 

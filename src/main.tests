@@ -244,3 +244,39 @@ test "an approval that races with a faster pace never covers it" {
     expect status() == "draft"
   })
 }
+
+test "a suggestion changes nothing until it's adopted" {
+  with_team(() => {
+    run(["PACE final 43 60.5", "TURNS final {even_turns}"])
+    before = ask("SHOW final")
+    suggestion = ask("SUGGEST final")
+    expect lines_of(suggestion, "runs-out").is_empty()
+    expect lines_of(suggestion, "gain")[0].ends_with(" kJ in the lowest reserve")
+    expect ask("SHOW final") == before
+
+    expect lines_of(ask("ADOPT final"), "turns") == lines_of(suggestion, "turns")
+    run(["APPROVE final"])
+    expect lines_of(ask("SUGGEST final"), "gain") == ["none, so keep these turns"]
+    expect lines_of(ask("ADOPT final"), "status") == ["approved"]
+  })
+}
+
+test "when no turns can hold the pace, the best ones still say who runs out" {
+  with_team(() => {
+    run(["PACE final 43 66"])
+    expect not lines_of(ask("ADOPT final"), "runs-out").is_empty()
+    expect ask("APPROVE final") == "ERR reserve a rider would run out"
+  })
+}
+
+test "adopting turns doesn't undo what another coach changes meanwhile" {
+  with_server(() => {
+    run(["NEW final 500 2"])
+    enter_team()
+    requests = ["ADOPT final", "PACE final 45 62", "RIDER final di 300 10"]
+    _ = simulate(only: [], () => tasks.map(requests, request => send(request, request)))
+    shown = ask("SHOW final")
+    expect lines_of(shown, "pace") == ["45 62"]
+    expect lines_of(shown, "rider")[3].starts_with("di 300 W")
+  })
+}

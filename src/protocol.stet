@@ -12,7 +12,7 @@ pub type Request =
   | query(race: Name, query: Query)
   | command(race: Name, command: Command)
 
-pub type Query = show | chart
+pub type Query = show | chart | suggest
 
 pub type Command =
   | enter_rider(Rider)
@@ -20,6 +20,7 @@ pub type Command =
   | set_order([Name; 4])
   | set_pace(List<Speed>)
   | set_turns(List<NamedTurn>)
+  | adopt
   | approve
 
 table Verb | arguments: Str {
@@ -29,6 +30,8 @@ table Verb | arguments: Str {
   order    | "race name name name name"
   pace     | "race km/h..."
   turns    | "race [out] name:laps..."
+  suggest  | "race"
+  adopt    | "race"
   approve  | "race"
   chart    | "race"
   show     | "race"
@@ -48,6 +51,7 @@ pub fn parse(line: [u8]) -> Request {
     (:new, [race, metres, laps]) => :create(parse_name(race), parse_track(metres, laps))
     (:show, [race]) => :query(parse_name(race), :show)
     (:chart, [race]) => :query(parse_name(race), :chart)
+    (:suggest, [race]) => :query(parse_name(race), :suggest)
     (_, [race, ..]) => :command(parse_name(race), parse_command(verb, words[2..]))
     else => fail usage(verb)
   }
@@ -62,6 +66,7 @@ fn parse_command(verb: Verb, words: [Str]) -> Command {
       :set_order([parse_name(a), parse_name(b), parse_name(c), parse_name(d)])
     (:pace, [_, ..]) => :set_pace(words.map(word => parse_speed(word)))
     (:turns, [_, ..]) => :set_turns(parse_turns(words))
+    (:adopt, []) => :adopt
     (:approve, []) => :approve
     else => fail usage(verb)
   }

@@ -8,6 +8,7 @@ import ./name { Name }
 import ./refusal { Refusal }
 import ./rider { Rider }
 import ./rotation { HalfLaps, Rotation, Turn }
+import ./suggest
 import ./track { LapTime, Speed, Track }
 
 const first_draft_speed: Speed = 50
@@ -107,6 +108,14 @@ pub fn Race.set_turns(edit self, turns: [NamedTurn]) {
   laid_out = @lay_out(turns, @plan.pace.size)
   @withdraw_approval()
   @plan.rotation = laid_out
+}
+
+pub fn Race.adopt_suggestion(edit self) {
+  @check_team()
+  suggested = suggest.better_turns(@situation(), @plan)
+  if suggested == @plan { return }
+  @withdraw_approval()
+  @plan = suggested
 }
 
 // Lays the turns out over this many laps, from where the team is now.

@@ -27,6 +27,17 @@ pub fn outlook(race: Race) -> Text {
   forecast_lines(race) + "status {status(race)}\n"
 }
 
+// What the race would look like with the suggested turns.
+pub fn suggestion(race: Race, suggested: Race) -> Text {
+  if suggested.plan == race.plan {
+    return forecast_lines(race) + "gain none, so keep these turns\n"
+  }
+
+  now = race.situation()
+  gain = forecast.margin(now, suggested.plan) - forecast.margin(now, race.plan)
+  forecast_lines(suggested) + "gain {kilojoules(gain)} kJ in the lowest reserve\n"
+}
+
 fn status(race: Race) -> Str {
   if race.is_approved() { "approved" } else { "draft" }
 }

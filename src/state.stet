@@ -21,7 +21,12 @@ pub fn State.race(self, name: Name) -> Race {
   @races.get(name) else fail Refusal(:missing, "there's no race called {name}")
 }
 
-pub fn State.replace(edit self, name: Name, take race: Race) { @races.put(name, race) }
+// Returns false, and changes nothing, if the race is no longer `expected`.
+pub fn State.replace(edit self, name: Name, expected: Race, take race: Race) -> Bool {
+  if @race(name) != expected { return false }
+  @races.put(name, race)
+  true
+}
 
 pub fn State.add(edit self, name: Name, take race: Race) {
   if @races.has(name) {

@@ -1,4 +1,5 @@
 // Handles one connection. A change gets its reply only once it's safely on disk.
+import cores
 import error
 import net
 import server/listener
@@ -33,6 +34,7 @@ pub fn handle_connection(edit connection: listener.Connection) {
           if refusal.kind is :unknown { return }
           continue
         }
+        listener.EndReason(reason) => fail reason
         error.Error(failure) => {
           Log.line("can't save a change: {failure}")
           return connection.send("ERR down the change may not have been saved\n")
@@ -44,6 +46,7 @@ pub fn handle_connection(edit connection: listener.Connection) {
   }
 }
 
+// `cores.compute` gives none only when it's canceled, which a shutdown does.
 fn respond(request: Request) -> Text {
   match request {
     :blank => ""
@@ -51,18 +54,26 @@ fn respond(request: Request) -> Text {
       database.change(rules.no_caller(), (state, _) => state.add(name, Race(track)))
       "OK\n"
     }
-    :query(name, query) => commands.answer(name, database.state().race(name), query) + "OK\n"
+    :query(name, query) => {
+      race = database.state().race(name)
+      answer = cores.compute(() => commands.answer(name, race, query))
+        else fail listener.EndReason.draining
+      answer + "OK\n"
+    }
     :command(name, command) => report.outlook(change_race(name, command)) + "OK\n"
   }
 }
 
-// Returns the race as it was saved.
+// Returns the race as it was saved. A command may search for turns, so it runs outside the store's
+// change, where it would hold up every other race. It runs again if someone else got in first.
 fn change_race(name: Name, command: Command) -> Race {
-  database.change(rules.no_caller(), (state, _) => {
-    changed = commands.apply(state.race(name), command)
-    state.replace(name, changed)
-    changed
-  })
+  loop {
+    before = database.state().race(name)
+    after =
+      cores.compute(() => commands.apply(before, command)) else fail listener.EndReason.draining
+    was_saved = database.change(rules.no_caller(), (state, _) => state.replace(name, before, after))
+    if was_saved { return after }
+  }
 }
 
 pub fn send_goodbye(socket: net.Conn, reason: listener.EndReason) {
