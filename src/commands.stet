@@ -25,6 +25,8 @@ pub fn apply(take race: Race, command: Command) -> Race {
     :set_turns(turns) => race.set_turns(turns)
     :adopt => race.adopt_suggestion()
     :approve => race.approve()
+    :start => race.start()
+    :record_lap(number, milliseconds, turns) => race.record_lap(number, milliseconds, turns)
   }
 
   race

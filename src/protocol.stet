@@ -22,6 +22,8 @@ pub type Command =
   | set_turns(List<NamedTurn>)
   | adopt
   | approve
+  | start
+  | record_lap(number: Int, milliseconds: Int, turns: List<NamedTurn>)
 
 table Verb | arguments: Str {
   new      | "race [metres laps]"
@@ -33,6 +35,8 @@ table Verb | arguments: Str {
   suggest  | "race"
   adopt    | "race"
   approve  | "race"
+  start    | "race"
+  lap      | "race number seconds [[out] name:laps...]"
   chart    | "race"
   show     | "race"
 }
@@ -68,6 +72,13 @@ fn parse_command(verb: Verb, words: [Str]) -> Command {
     (:turns, [_, ..]) => :set_turns(parse_turns(words))
     (:adopt, []) => :adopt
     (:approve, []) => :approve
+    (:start, []) => :start
+    (:lap, [number, seconds, ..]) => :record_lap(
+      number.parse_digits(10) else fail usage(verb),
+      Thousandths.read(seconds)?.units
+        else fail Refusal(:usage, "a time is in seconds, to three places"),
+      parse_turns(words[2..]),
+    )
     else => fail usage(verb)
   }
 }

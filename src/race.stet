@@ -2,7 +2,7 @@
 import arrays
 import server/store
 import ./effort
-import ./forecast { Plan, Situation }
+import ./forecast { Energies, Plan, Situation }
 import ./line { RiderId, team_size }
 import ./name { Name }
 import ./refusal { Refusal }
@@ -16,23 +16,45 @@ const first_draft_speed: Speed = 50
 // A turn as the coach writes it.
 pub data NamedTurn { rider: Name, halves: HalfLaps, after_pull_out: Bool }
 
-pub type Stage = drafting | signed_off
+pub type Stage = drafting | signed_off | riding | finished
+
+// A lap of a trial, as it was ridden.
+pub data Lap {
+  time: LapTime,
+  rotation: Rotation,
+  reserves: [Energies; 2],  // After each half. One is negative if its rider did more than modeled.
+} where rotation.halves.size == 2
 
 pub type Race {
   pub readonly track: Track,
   pub readonly riders: List<Rider> = [],  // In their starting order.
-  pub readonly plan: Plan,
+  pub readonly ridden: List<Lap> = [],
+  pub readonly plan: Plan,  // For the laps that are left.
   pub readonly stage: Stage = :drafting,
 } where riders.size <= team_size
-  // **Distance.** The plan covers the race exactly.
-  claim @plan.pace.size == @track.laps
+  // **Distance.** The laps that were ridden and the plan for the rest cover the race exactly.
+  claim @ridden.size + @plan.pace.size == @track.laps
+  claim (@stage is :finished) == @plan.pace.is_empty()
   claim @stage is :drafting or @riders.size == team_size
 
-  // An approval doesn't outlast a change to what was approved.
+  // Before a trial, an approval doesn't outlast a change to what was approved.
   claim every method {
     if old @stage is :signed_off and @stage is :signed_off {
       @plan == old @plan and @riders == old @riders
     }
+  }
+
+  // **History.** Nothing changes a lap that has been ridden, or who the riders of a trial are.
+  claim every method {
+    @ridden.size >= old @ridden.size and @ridden[..old @ridden.size] == old @ridden
+  }
+  claim every method {
+    if old @has_started() { @has_started() and @riders == old @riders }
+  }
+
+  // **Dropped riders.** Nobody joins the line.
+  claim every method {
+    every id in @plan.rotation.start.order { (old @plan.rotation.start.order).has(id) }
   }
 
 pub Race is store.Row
@@ -48,13 +70,35 @@ pub fn Race.check_team(self) {
   if not @has_team() { fail Refusal(:incomplete, "enter four riders first") }
 }
 
+pub fn Race.has_started(self) -> Bool { @stage is not :drafting | :signed_off }
+
+fn Race.check_not_started(self) {
+  if @has_started() { fail Refusal(:stage, "the trial has started") }
+}
+
+// Checks that there's a team, with laps to ride.
+pub fn Race.check_can_plan(self) {
+  @check_not_over()
+  @check_team()
+}
+
+fn Race.check_not_over(self) {
+  if @stage is :finished { fail Refusal(:stage, "the trial is over") }
+}
+
 // The team as it begins the plan.
 pub fn Race.situation(self) -> Situation {
   require @has_team()
 
   riders = [@riders[0], @riders[1], @riders[2], @riders[3]]
-  reserves = arrays.map(riders, rider => effort.full_reserve(rider))
-  Situation { track: @track, riders, reserves, last_lap: none }
+  reserves = match @ridden.last() {
+    none => arrays.map(riders, rider => effort.full_reserve(rider))
+
+    // A rider who did more than the model allows evidently had it in them, but has nothing left.
+    some(lap) => arrays.map(lap.reserves[1], left => max(left, 0))
+  }
+
+  Situation { track: @track, riders, reserves, last_lap: @ridden.last()?.time }
 }
 
 pub fn Race.rider_id(self, name: Name) -> RiderId {
@@ -66,6 +110,7 @@ pub fn Race.rider_id(self, name: Name) -> RiderId {
 
 // Adds a rider at the back, or replaces the figures of the one who has that name.
 pub fn Race.enter_rider(edit self, take rider: Rider) {
+  @check_not_started()
   if @riders.find_where(each => each.name == rider.name) is some(id) {
     @riders[id] = rider
   } else {
@@ -80,12 +125,14 @@ pub fn Race.enter_rider(edit self, take rider: Rider) {
 }
 
 pub fn Race.remove_rider(edit self, name: Name) {
+  @check_not_started()
   id = @rider_id(name)
   @withdraw_approval()
   _ = @riders.remove(id)
 }
 
 pub fn Race.set_order(edit self, names: [Name; team_size]) {
+  @check_not_started()
   if Set.of(names).size != team_size { fail Refusal(:usage, "name each rider once") }
   var ordered = List<Rider>()
   for name in names { ordered.push(@riders[@rider_id(name)]) }
@@ -95,8 +142,9 @@ pub fn Race.set_order(edit self, names: [Name; team_size]) {
 
 // ## The plan
 
-// Sets a speed for each lap. The last one given holds to the finish.
+// Sets a speed for each lap that's left. The last one given holds to the finish.
 pub fn Race.set_pace(edit self, speeds: [Speed]) {
+  @check_not_over()
   laps = @plan.pace.size
   if not 1 <= speeds.size <= laps { fail Refusal(:distance, "give 1 to {laps} speeds") }
   @withdraw_approval()
@@ -104,14 +152,14 @@ pub fn Race.set_pace(edit self, speeds: [Speed]) {
 }
 
 pub fn Race.set_turns(edit self, turns: [NamedTurn]) {
-  @check_team()
+  @check_can_plan()
   laid_out = @lay_out(turns, @plan.pace.size)
   @withdraw_approval()
   @plan.rotation = laid_out
 }
 
 pub fn Race.adopt_suggestion(edit self) {
-  @check_team()
+  @check_can_plan()
   suggested = suggest.better_turns(@situation(), @plan)
   if suggested == @plan { return }
   @withdraw_approval()
@@ -147,22 +195,83 @@ fn Race.lay_out(self, named: [NamedTurn], laps: Size) -> Rotation {
 // ## Approval
 
 pub fn Race.approve(edit self) {
-  claim succeeds == (old @has_team() and forecast.nobody_runs_out(old @situation(), old @plan))
+  claim succeeds
+    == (not old @has_started()
+      and old @has_team()
+      and forecast.nobody_runs_out(old @situation(), old @plan))
   claim if succeeds { @is_approved() and @plan == old @plan }
 
+  @check_not_started()
   @check_team()
   if not forecast.holds(@situation(), @plan) { fail Refusal(:reserve, "a rider would run out") }
   @stage = :signed_off
 }
 
-fn Race.withdraw_approval(edit self) { @stage = :drafting }
+fn Race.withdraw_approval(edit self) {
+  if @stage is :signed_off { @stage = :drafting }
+}
 
-// The forecast is made afresh, so a saved plan isn't taken on trust if the model has changed.
+// In a trial there's no time to ask the coach, so the plan is approved whenever it holds. The
+// forecast is made afresh, so a saved plan isn't taken on trust if the model has changed.
 pub fn Race.is_approved(self) -> Bool {
   // **Reserves.** An approved plan never takes a modeled reserve below zero.
   claim if result {
     @has_team() and forecast.nobody_runs_out(@situation(), @plan)
   }
 
-  @stage is :signed_off and forecast.holds(@situation(), @plan)
+  (@stage is :signed_off | :riding) and forecast.holds(@situation(), @plan)
+}
+
+// ## Trials
+
+pub fn Race.start(edit self) {
+  claim succeeds == (not old @has_started() and old @is_approved())
+
+  @check_not_started()
+  if not @is_approved() { fail Refusal(:stage, "APPROVE a plan first") }
+  @stage = :riding
+}
+
+fn Race.check_riding(self) {
+  @check_not_over()
+  if not @has_started() { fail Refusal(:stage, "START the trial first") }
+}
+
+// Fixes the next lap, and revises the turns after it. Without `turns`, it was led as planned.
+pub fn Race.record_lap(edit self, number: Int, milliseconds: Int, turns: [NamedTurn]) {
+  claim if succeeds {
+    @ridden.size == number == old @ridden.size + 1
+      and @ridden[number - 1].time == milliseconds
+      and @plan.pace == (old @plan.pace)[1..]
+  }
+
+  // **Rotation.** The lap carries on from the order before it, and the plan from the order after
+  // it.
+  claim if succeeds {
+    @ridden[number - 1].rotation.start == old @plan.rotation.start
+      and @plan.rotation.start == @ridden[number - 1].rotation.last_line()
+  }
+
+  @check_riding()
+  if number != @ridden.size + 1 { fail Refusal(:lap, "the next lap is {@ridden.size + 1}") }
+  time = @track.checked_lap_time(milliseconds)
+    else fail Refusal(:usage, "a lap is ridden at 10 to 100 km/h")
+
+  planned = @plan.rotation
+  led = if turns.is_empty() {
+    rotation.of_changes(planned.start, planned.halves[..2])
+  } else {
+    @lay_out(turns, 1)
+  }
+
+  reserves = forecast.reserves(@situation(), Plan { pace: [time], rotation: led })
+  rest = Plan {
+    pace: copy @plan.pace[1..],
+    rotation: rotation.of_changes(led.last_line(), planned.halves[2..]),
+  }
+
+  @ridden.push(Lap { time, rotation: led, reserves: [reserves[0], reserves[1]] })
+  @plan = rest
+  if @plan.pace.is_empty() { @stage = :finished }
+  @plan = suggest.better_turns(@situation(), @plan)
 }

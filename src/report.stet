@@ -3,7 +3,7 @@ import unicode
 import ./forecast { Energies }
 import ./line { Line }
 import ./name { Name }
-import ./race { Race }
+import ./race { Lap, Race }
 import ./rider { Rider }
 import ./rotation { Rotation }
 import ./track { LapTime }
@@ -15,7 +15,9 @@ type TenThousandths = Decimal(4)
 pub fn show(name: Name, race: Race) -> Text {
   var out = "race {name} {race.track.metres} m {race.track.laps} laps\n"
   for rider in race.riders { out.add(rider_line(rider)) }
-  out + pace_line(race) + outlook(race)
+  for index, lap in race.ridden { out.add(lap_line(race, index + 1, lap)) }
+  if not race.plan.pace.is_empty() { out.add(pace_line(race)) }
+  out + outlook(race)
 }
 
 // What the plan leads to. This is also the reply to each change.
@@ -24,7 +26,23 @@ pub fn outlook(race: Race) -> Text {
     return "status incomplete, with {race.riders.size} of 4 riders\n"
   }
 
-  forecast_lines(race) + "status {status(race)}\n"
+  ahead = if race.stage is :finished { finish_line(race) } else { forecast_lines(race) }
+  overdrawn_lines(race) + ahead + "status {status(race)}\n"
+}
+
+// The riders who have already done more than the model allows, and by how much in all.
+fn overdrawn_lines(race: Race) -> Text {
+  var out = ""
+  for id, rider in race.riders {
+    beyond = race.ridden.sum(lap => max(-min(lap.reserves[0][id], lap.reserves[1][id]), 0))
+    if beyond > 0 { out.add("overdrawn {rider.name} {kilojoules(-beyond)} kJ\n") }
+  }
+
+  out
+}
+
+fn lap_line(race: Race, number: Int, lap: Lap) -> Text {
+  "lap {number} {Thousandths.units(lap.time)} {turns_text(race, lap.rotation)}\n"
 }
 
 // What the race would look like with the suggested turns.
@@ -38,8 +56,13 @@ pub fn suggestion(race: Race, suggested: Race) -> Text {
   forecast_lines(suggested) + "gain {kilojoules(gain)} kJ in the lowest reserve\n"
 }
 
-fn status(race: Race) -> Str {
-  if race.is_approved() { "approved" } else { "draft" }
+fn status(race: Race) -> Text {
+  verdict = if race.is_approved() { "approved" } else { "unapproved" }
+  match race.stage {
+    :drafting | :signed_off => if race.is_approved() { "approved" } else { "draft" }
+    :riding => "{verdict}, riding lap {race.ridden.size + 1}"
+    :finished => "finished"
+  }
 }
 
 fn forecast_lines(race: Race) -> Text {
@@ -53,7 +76,9 @@ fn forecast_lines(race: Race) -> Text {
   out.add(" kJ\n")
   for id in riding {
     halves = forecast.runs_out_after(now, race.plan, id) else continue
-    out.add("runs-out {race.riders[id].name} by {race.track.metres_after(halves)} m\n")
+    out.add(
+      "runs-out {race.riders[id].name} by {race.track.metres_after(2 * race.ridden.size + halves)} m\n"
+    )
   }
 
   out + finish_line(race)
@@ -61,7 +86,7 @@ fn forecast_lines(race: Race) -> Text {
 
 fn finish_line(race: Race) -> Text {
   order = race.plan.rotation.last_line().order
-  time = race.plan.pace.sum()
+  time = race.ridden.sum(lap => lap.time) + race.plan.pace.sum()
   third = race.riders[order[line.finishers - 1]].name
   "finish {clock(time)} with {order.size} riders, timed on {third}\n"
 }
@@ -71,9 +96,21 @@ pub fn chart(race: Race) -> Text {
   var heading: List<Text> = ["metres", "km/h", "leader"]
   for rider in race.riders { heading.push(rider.name) }
   var rows: List<List<Text>> = [heading]
+  for lap in race.ridden {
+    for at, half in lap.rotation.halves {
+      rows.push(chart_row(race, rows.size, lap.time, half.line, lap.reserves[at]))
+    }
+  }
+
   for at, reserves in forecast.reserves(race.situation(), race.plan) {
     rows.push(
-      chart_row(race, at + 1, race.plan.pace[at / 2], race.plan.rotation.halves[at].line, reserves)
+      chart_row(
+        race,
+        rows.size,
+        race.plan.pace[at / 2],
+        race.plan.rotation.halves[at].line,
+        reserves,
+      )
     )
   }
 

@@ -88,6 +88,19 @@ pub fn lap_each(laps: track.Laps) -> Rotation {
   }
 }
 
+// These changes at the same places, for a team that may be in another order than was planned. A
+// pull-out that would leave too few riders becomes a swing, and a new leader stays.
+pub fn of_changes(start: Line, halves: [Half]) -> Rotation {
+  claim result.start == start and result.halves.size == halves.size
+
+  var rotation = Rotation(start)
+  for half in halves {
+    _ = rotation.push(half.change) or rotation.push(:swing) or rotation.push(:stay)
+  }
+
+  rotation
+}
+
 pub fn Rotation.turns(self) -> List<Turn> {
   require @halves.size <= 2 * track.max_laps
 

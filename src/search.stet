@@ -41,7 +41,7 @@ pub fn best_rotation(
     change: :stay,
   }
 
-  var groups: List<Group> = [Group { line: start, candidates: [root] }]
+  var groups: List<Group> = [Group { line: copy start, candidates: [root] }]
   var layers = List<List<Candidate>>()
   for at in 0..2 * pace.size {
     groups = search.extend(groups, at)
@@ -104,7 +104,7 @@ fn trace_back(start: Line, layers: [List<Candidate>], best: Size) -> Rotation {
     at = layer[at].parent
   }
 
-  var rotation = Rotation(start)
+  var rotation = Rotation(copy start)
   for change in reverse changes {
     if not rotation.push(change) { panic("the search only makes changes that are allowed") }
   }

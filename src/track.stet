@@ -29,6 +29,11 @@ pub fn Track.lap_time(self, speed: Speed) -> LapTime {
   (@metres * 720_000 / (@laps * speed.units) + 1) / 2
 }
 
+// None unless the lap was ridden at 10 to 100 km/h.
+pub fn Track.checked_lap_time(self, milliseconds: Int) -> LapTime? {
+  if @lap_time(100) <= milliseconds <= @lap_time(10) { LapTime.of(milliseconds) } else { none }
+}
+
 pub fn Track.speed(self, lap_time: LapTime) -> KilometresPerHour {
   KilometresPerHour.units((@metres * 720_000 / (@laps * lap_time) + 1) / 2)
 }
