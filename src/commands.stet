@@ -27,6 +27,7 @@ pub fn apply(take race: Race, command: Command) -> Race {
     :approve => race.approve()
     :start => race.start()
     :record_lap(number, milliseconds, turns) => race.record_lap(number, milliseconds, turns)
+    :drop_rider(name) => race.drop_rider(name)
   }
 
   race

@@ -48,6 +48,17 @@ pub fn Line.after(self, change: Change) -> Line? {
   Line { order, has_led: true }
 }
 
+// The line once a rider has dropped out of it, or none if too few would be left.
+pub fn Line.without(self, rider: RiderId) -> Line? {
+  require @order.has(rider)
+  claim (result is none) == (@order.size == 3)
+  claim if result is some(rest) { rest.order == @order.filter(id => id != rider) }
+
+  order = @order.filter(id => id != rider)
+  if order.size < finishers { return none }
+  Line { order, has_led: @has_led and rider != @leader() }
+}
+
 // The rule of rotation, which claims use.
 pub fn follows(before: Line, change: Change, after: Line) -> Bool {
   after.has_led and match change {

@@ -387,3 +387,46 @@ test "whatever fails, a lap is saved with its revised plan or not at all, and a 
       or (lines_of(after, "lap").size == 1 and lines_of(after, "pace") == ["60 60 60"])
   })
 }
+
+test "a dropped rider leaves the rotation for good" {
+  with_trial(() => {
+    run(["LAP final 1 21"])
+    reply = ask("DROP final bo")
+    expect not reply.contains("bo") and lines_of(reply, "status") == ["approved, riding lap 2"]
+    expect ask("DROP final bo") == "ERR missing bo is already out"
+    expect ask("TURNS final ann:1 bo:2") == "ERR rotation turn 2 belongs to cy"
+    expect ask("LAP final 2 15 bo:1") == "ERR rotation turn 1 belongs to cy"
+    expect ask("TURNS final ann:1 out cy:2") == "ERR rotation three riders have to finish"
+    run(["TURNS final cy:1 di:1 ann:0.5 cy:0.5"])
+    expect lines_of(ask("SHOW final"), "dropped") == ["bo at 250 m"]
+  })
+}
+
+test "when the leader drops, the next rider has to take a turn" {
+  with_trial(() => {
+    run(["LAP final 1 21", "DROP final ann"])
+    expect ask("TURNS final cy:3") == "ERR rotation turn 1 belongs to bo"
+  })
+}
+
+test "a planned pull-out is called off when someone else drops first" {
+  with_trial(() => {
+    reply = ask("TURNS final ann:1 out bo:3")
+    expect lines_of(reply, "finish")[0].contains("with 3 riders")
+    expect not lines_of(ask("DROP final di"), "turns")[0].contains("out")
+  })
+}
+
+test "losing a second rider ends the trial with no time" {
+  with_trial(() => {
+    run(["LAP final 1 21 ann:0.5 out bo:0.5"])
+    expect ask("DROP final ann") == "ERR missing ann is already out"
+    expect ask("DROP final cy") == "status abandoned, with fewer than three riders\nOK"
+    for request in ["LAP final 2 15", "DROP final di", "PACE final 50", "SUGGEST final"] {
+      expect ask(request) == "ERR stage the trial is over"
+    }
+
+    expect lines_of(ask("CHART final"), "chart").size == 3
+    expect lines_of(ask("SHOW final"), "finish").is_empty()
+  })
+}

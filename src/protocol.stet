@@ -24,6 +24,7 @@ pub type Command =
   | approve
   | start
   | record_lap(number: Int, milliseconds: Int, turns: List<NamedTurn>)
+  | drop_rider(Name)
 
 table Verb | arguments: Str {
   new      | "race [metres laps]"
@@ -37,6 +38,7 @@ table Verb | arguments: Str {
   approve  | "race"
   start    | "race"
   lap      | "race number seconds [[out] name:laps...]"
+  drop     | "race name"
   chart    | "race"
   show     | "race"
 }
@@ -73,6 +75,7 @@ fn parse_command(verb: Verb, words: [Str]) -> Command {
     (:adopt, []) => :adopt
     (:approve, []) => :approve
     (:start, []) => :start
+    (:drop, [name]) => :drop_rider(parse_name(name))
     (:lap, [number, seconds, ..]) => :record_lap(
       number.parse_digits(10) else fail usage(verb),
       Thousandths.read(seconds)?.units

@@ -16,7 +16,15 @@ const first_draft_speed: Speed = 50
 // A turn as the coach writes it.
 pub data NamedTurn { rider: Name, halves: HalfLaps, after_pull_out: Bool }
 
-pub type Stage = drafting | signed_off | riding | finished
+pub type Stage =
+  | drafting
+  | signed_off
+  | riding
+  | finished
+  | abandoned  // Fewer than three riders were left.
+
+// A rider who was lost without the plan asking for it, after this many laps.
+pub data Drop { rider: RiderId, laps: Size }
 
 // A lap of a trial, as it was ridden.
 pub data Lap {
@@ -29,6 +37,7 @@ pub type Race {
   pub readonly track: Track,
   pub readonly riders: List<Rider> = [],  // In their starting order.
   pub readonly ridden: List<Lap> = [],
+  pub readonly drops: List<Drop> = [],
   pub readonly plan: Plan,  // For the laps that are left.
   pub readonly stage: Stage = :drafting,
 } where riders.size <= team_size
@@ -52,7 +61,14 @@ pub type Race {
     if old @has_started() { @has_started() and @riders == old @riders }
   }
 
-  // **Dropped riders.** Nobody joins the line.
+  // **Dropped riders.** They have no place in the plan, and nobody ever joins the line.
+  // allow(slow-guard): a trial has at most two drops, and a line at most four riders.
+  claim every lost in @drops {
+    @stage is :abandoned or not @plan.rotation.start.order.has(lost.rider)
+  }
+  claim every method {
+    if old @stage is :abandoned { self == old self }
+  }
   claim every method {
     every id in @plan.rotation.start.order { (old @plan.rotation.start.order).has(id) }
   }
@@ -72,6 +88,8 @@ pub fn Race.check_team(self) {
 
 pub fn Race.has_started(self) -> Bool { @stage is not :drafting | :signed_off }
 
+pub fn Race.is_over(self) -> Bool { @stage is :finished | :abandoned }
+
 fn Race.check_not_started(self) {
   if @has_started() { fail Refusal(:stage, "the trial has started") }
 }
@@ -83,7 +101,7 @@ pub fn Race.check_can_plan(self) {
 }
 
 fn Race.check_not_over(self) {
-  if @stage is :finished { fail Refusal(:stage, "the trial is over") }
+  if @is_over() { fail Refusal(:stage, "the trial is over") }
 }
 
 // The team as it begins the plan.
@@ -273,5 +291,30 @@ pub fn Race.record_lap(edit self, number: Int, milliseconds: Int, turns: [NamedT
   @ridden.push(Lap { time, rotation: led, reserves: [reserves[0], reserves[1]] })
   @plan = rest
   if @plan.pace.is_empty() { @stage = :finished }
+  @plan = suggest.better_turns(@situation(), @plan)
+}
+
+// Takes a rider out from the start of the next lap, and revises the turns.
+pub fn Race.drop_rider(edit self, name: Name) {
+  claim if succeeds {
+    @drops.last() is some(lost)
+      and @riders[lost.rider].name == name
+      and (@stage is :abandoned) == (old @plan.rotation.start.order.size == 3)
+      and (@stage is :abandoned
+        or @plan.rotation.start.order
+          == (old @plan.rotation.start.order).filter(id => id != lost.rider))
+  }
+
+  @check_riding()
+  id = @rider_id(name)
+  if not @plan.rotation.start.order.has(id) { fail Refusal(:missing, "{name} is already out") }
+
+  @drops.push(Drop { rider: id, laps: @ridden.size })
+  rest = @plan.rotation.start.without(id) else {
+    @stage = :abandoned
+    return
+  }
+
+  @plan.rotation = rotation.of_changes(rest, @plan.rotation.halves)
   @plan = suggest.better_turns(@situation(), @plan)
 }

@@ -16,7 +16,13 @@ pub fn show(name: Name, race: Race) -> Text {
   var out = "race {name} {race.track.metres} m {race.track.laps} laps\n"
   for rider in race.riders { out.add(rider_line(rider)) }
   for index, lap in race.ridden { out.add(lap_line(race, index + 1, lap)) }
-  if not race.plan.pace.is_empty() { out.add(pace_line(race)) }
+  for lost in race.drops {
+    out.add(
+      "dropped {race.riders[lost.rider].name} at {race.track.metres_after(2 * lost.laps)} m\n"
+    )
+  }
+
+  if not race.is_over() { out.add(pace_line(race)) }
   out + outlook(race)
 }
 
@@ -26,7 +32,12 @@ pub fn outlook(race: Race) -> Text {
     return "status incomplete, with {race.riders.size} of 4 riders\n"
   }
 
-  ahead = if race.stage is :finished { finish_line(race) } else { forecast_lines(race) }
+  ahead = match race.stage {
+    :drafting | :signed_off | :riding => forecast_lines(race)
+    :finished => finish_line(race)
+    :abandoned => ""
+  }
+
   overdrawn_lines(race) + ahead + "status {status(race)}\n"
 }
 
@@ -62,6 +73,7 @@ fn status(race: Race) -> Text {
     :drafting | :signed_off => if race.is_approved() { "approved" } else { "draft" }
     :riding => "{verdict}, riding lap {race.ridden.size + 1}"
     :finished => "finished"
+    :abandoned => "abandoned, with fewer than three riders"
   }
 }
 
@@ -102,16 +114,18 @@ pub fn chart(race: Race) -> Text {
     }
   }
 
-  for at, reserves in forecast.reserves(race.situation(), race.plan) {
-    rows.push(
-      chart_row(
-        race,
-        rows.size,
-        race.plan.pace[at / 2],
-        race.plan.rotation.halves[at].line,
-        reserves,
+  if not race.is_over() {
+    for at, reserves in forecast.reserves(race.situation(), race.plan) {
+      rows.push(
+        chart_row(
+          race,
+          rows.size,
+          race.plan.pace[at / 2],
+          race.plan.rotation.halves[at].line,
+          reserves,
+        )
       )
-    )
+    }
   }
 
   columns = unicode.format_table(rows, [:right, :right, :left, :right, :right, :right, :right])
