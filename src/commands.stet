@@ -24,6 +24,7 @@ pub fn apply(take race: Race, command: Command) -> Race {
     :set_pace(speeds) => race.set_pace(speeds)
     :set_turns(turns) => race.set_turns(turns)
     :adopt => race.adopt_suggestion()
+    :ease => race.ease()
     :approve => race.approve()
     :start => race.start()
     :record_lap(number, milliseconds, turns) => race.record_lap(number, milliseconds, turns)

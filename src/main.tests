@@ -176,6 +176,7 @@ test "each change is answered with who would run out" {
   with_team(() => {
     run(["PACE final 43 60.5"])
     expect ask("TURNS final {even_turns}").lines() == [
+      "pace 43{" 60.5".repeat(15)}",
       "turns {even_turns}",
       "lowest ann:7.66 bo:4.93 cy:8.38 di:-2.10 kJ",
       "runs-out di by 3875 m",
@@ -428,5 +429,15 @@ test "losing a second rider ends the trial with no time" {
 
     expect lines_of(ask("CHART final"), "chart").size == 3
     expect lines_of(ask("SHOW final"), "finish").is_empty()
+  })
+}
+
+test "a trial that no turns can save is eased until it holds" {
+  with_trial(() => {
+    run(["PACE final 80"])
+    expect lines_of(ask("LAP final 1 20"), "status") == ["unapproved, riding lap 2"]
+    reply = ask("EASE final")
+    expect lines_of(reply, "status") == ["approved, riding lap 2"]
+    expect lines_of(reply, "pace")[0].starts_with("7")
   })
 }

@@ -21,6 +21,7 @@ pub type Command =
   | set_pace(List<Speed>)
   | set_turns(List<NamedTurn>)
   | adopt
+  | ease
   | approve
   | start
   | record_lap(number: Int, milliseconds: Int, turns: List<NamedTurn>)
@@ -35,6 +36,7 @@ table Verb | arguments: Str {
   turns    | "race [out] name:laps..."
   suggest  | "race"
   adopt    | "race"
+  ease     | "race"
   approve  | "race"
   start    | "race"
   lap      | "race number seconds [[out] name:laps...]"
@@ -73,6 +75,7 @@ fn parse_command(verb: Verb, words: [Str]) -> Command {
     (:pace, [_, ..]) => :set_pace(words.map(word => parse_speed(word)))
     (:turns, [_, ..]) => :set_turns(parse_turns(words))
     (:adopt, []) => :adopt
+    (:ease, []) => :ease
     (:approve, []) => :approve
     (:start, []) => :start
     (:drop, [name]) => :drop_rider(parse_name(name))

@@ -179,9 +179,15 @@ pub fn Race.set_turns(edit self, turns: [NamedTurn]) {
 pub fn Race.adopt_suggestion(edit self) {
   @check_can_plan()
   suggested = suggest.better_turns(@situation(), @plan)
-  if suggested == @plan { return }
-  @withdraw_approval()
+  if suggested != @plan { @withdraw_approval() }
   @plan = suggested
+}
+
+pub fn Race.ease(edit self) {
+  @check_can_plan()
+  eased = suggest.eased(@situation(), @plan)
+  if eased != @plan { @withdraw_approval() }
+  @plan = eased
 }
 
 // Lays the turns out over this many laps, from where the team is now.

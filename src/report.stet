@@ -22,7 +22,7 @@ pub fn show(name: Name, race: Race) -> Text {
     )
   }
 
-  if not race.is_over() { out.add(pace_line(race)) }
+  if not race.has_team() { out.add(pace_line(race)) }
   out + outlook(race)
 }
 
@@ -33,7 +33,7 @@ pub fn outlook(race: Race) -> Text {
   }
 
   ahead = match race.stage {
-    :drafting | :signed_off | :riding => forecast_lines(race)
+    :drafting | :signed_off | :riding => pace_line(race) + forecast_lines(race)
     :finished => finish_line(race)
     :abandoned => ""
   }

@@ -1,10 +1,13 @@
-// Decides whether what the search finds is better than the plan that the coach has.
+// Improves on the plan that the coach has, by its turns or by its pace.
 import ./forecast { Plan, Situation }
 import ./search
+import ./track { LapTime }
 
 // Each round searches only among plans as good as the best so far, which rules out most of them.
 // So a few narrow rounds do better than one wide one, and take less time.
 const round_widths = [30, 100, 200, 400, 400]
+
+const easing_step = 10  // In milliseconds a lap.
 
 // The same pace, with the turns that leave the most to the rider who is left with least. A tie is
 // settled by the next rider, and so on. The plan is kept unless another is strictly better.
@@ -31,4 +34,20 @@ pub fn better_turns(now: Situation, plan: Plan) -> Plan {
 
 fn score(now: Situation, plan: Plan) -> (Int, List<Int>) {
   (forecast.margin(now, plan), forecast.lows(now, plan).sorted())
+}
+
+// The same turns, with as little time added to every lap as makes them hold. No lap is slowed past
+// 10 km/h, which even an empty rider can sustain.
+pub fn eased(now: Situation, plan: Plan) -> Plan {
+  claim forecast.nobody_runs_out(now, result)
+  claim result.rotation == plan.rotation and result.pace.size == plan.pace.size
+
+  slowest = now.track.lap_time(10)
+  var slower = copy plan
+  while not forecast.holds(now, slower) {
+    if slower.pace.all(time => time >= slowest) { panic("anyone can ride at 10 km/h") }
+    slower.pace = slower.pace.map(time => LapTime(min(time + easing_step, slowest)))
+  }
+
+  slower
 }

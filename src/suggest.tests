@@ -86,3 +86,36 @@ test "over 4,000 m, a much wider search gains less than 250 J" {
   floor = forecast.margin(now, suggested) + 250_000
   expect search.best_rotation(now, suggested.pace, line.starting(), floor, 4_000) is none
 }
+
+test "easing adds just enough to each lap" {
+  now = samples.at_start(16)
+  plan = eased(now, samples.plan(samples.pace(16, 14_000), [4; 8]))
+  expect forecast.holds(now, plan) and plan.pace[0] - 21_000 == plan.pace[15] - 14_000
+  expect not forecast.holds(now, Plan { ..plan, pace: plan.pace.map(time => LapTime(time - 10)) })
+  expect eased(now, plan) == plan
+}
+
+test "the weakest, heaviest team can still be eased, from the start or from empty" {
+  race = track.Track { metres: each(200, 1_000), laps: 2 }
+  rider = Rider { name: "a", power: 50, reserve: 1_000, mass: 200, drag_area: 5_000 }
+  now = if each(true, false) {
+    Situation {
+      track: race,
+      riders: [rider, rider, rider, rider],
+      reserves: [1_000_000; 4],
+      last_lap: none,
+    }
+  } else {
+    Situation {
+      track: race,
+      riders: [rider, rider, rider, rider],
+      reserves: [0; 4],
+      last_lap: race.lap_time(10),
+    }
+  }
+
+  expect forecast.holds(
+    now,
+    eased(now, samples.plan([race.lap_time(10), race.lap_time(100)], [1; 4])),
+  )
+}
