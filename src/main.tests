@@ -441,3 +441,42 @@ test "a trial that no turns can save is eased until it holds" {
     expect lines_of(reply, "pace")[0].starts_with("7")
   })
 }
+
+test "a clone of a trial is a draft of the plan that it began with" {
+  with_trial(() => {
+    run(["LAP final 1 22", "DROP final cy"])
+    trial = ask("SHOW final")
+    run(["CLONE final again"])
+    again = ask("SHOW again")
+    expect lines_of(again, "turns") == ["ann:1.5 bo:1 cy:1 di:0.5"]
+    expect lines_of(again, "pace") == ["43 60 60 60"] and lines_of(again, "status") == ["draft"]
+    expect ask("CLONE again final") == "ERR exists there's already a race called final"
+    expect ask("SHOW final") == trial
+  })
+}
+
+test "races are listed and deleted" {
+  with_server(() => {
+    run(["NEW b", "NEW a", "CLONE a c", "DELETE b"])
+    expect ask("LIST") == "race a\nrace c\nOK"
+    expect ask("DELETE b") == "ERR missing there's no race called b"
+  })
+}
+
+test "a change that races with a deletion doesn't bring the race back" {
+  with_team(() => {
+    _ = simulate(
+      only: [],
+      () => tasks.map(["PACE final 55", "DELETE final"], request => send(request, request)),
+    )
+    expect ask("LIST") == "OK"
+  })
+}
+
+test "HELP lists the commands, and QUIT closes the connection" {
+  with_server(() => {
+    expect lines_of(ask("help"), "help").size == 20
+    reply = write_bytes("coach", "QUIT\nNEW a\n", 1s)
+    expect reply.bytes() == "OK\n" and reply.is_closed()
+  })
+}

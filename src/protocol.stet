@@ -7,8 +7,12 @@ import ./rotation { HalfLaps }
 import ./track { KilometresPerHour, Laps, Metres, Speed, Track }
 
 pub type Request =
-  | blank
+  | help
+  | quit
+  | list
   | create(race: Name, track: Track)
+  | clone(race: Name, new_race: Name)
+  | delete(race: Name)
   | query(race: Name, query: Query)
   | command(race: Name, command: Command)
 
@@ -27,23 +31,34 @@ pub type Command =
   | record_lap(number: Int, milliseconds: Int, turns: List<NamedTurn>)
   | drop_rider(Name)
 
-table Verb | arguments: Str {
-  new      | "race [metres laps]"
-  rider    | "race name watts kJ [kg [m2]]"
-  remove   | "race name"
-  order    | "race name name name name"
-  pace     | "race km/h..."
-  turns    | "race [out] name:laps..."
-  suggest  | "race"
-  adopt    | "race"
-  ease     | "race"
-  approve  | "race"
-  start    | "race"
-  lap      | "race number seconds [[out] name:laps...]"
-  drop     | "race name"
-  chart    | "race"
-  show     | "race"
+table Verb | arguments: Str                 | purpose: Str {
+  new      | "race [metres laps]"           | "begin a draft, of 4000 m in 16 laps by default"
+  rider    | "race name watts kJ [kg [m2]]" | "add a rider, or correct one"
+  remove   | "race name"                    | "take a rider off the team"
+  order    | "race name name name name"     | "set the starting order"
+  pace     | "race km/h..."                 | "set the lap speeds, and repeat the last"
+  turns    | "race [out] name:laps..."      | "set the turns, with out where the leader leaves"
+  suggest  | "race"                         | "look for better turns"
+  adopt    | "race"                         | "take the suggested turns"
+  ease     | "race"                         | "slow the pace until the turns hold"
+  approve  | "race"                         | "approve a plan in which nobody runs out"
+  start    | "race"                         | "begin a trial of the approved plan"
+  lap      | "race number seconds [turns]"  | "fix a lap, and revise the turns after it"
+  drop     | "race name"                    | "report a lost rider, and revise the turns"
+  show     | "race"                         | "print the team, the laps ridden and the plan"
+  chart    | "race"                         | "print the reserves after each half lap"
+  clone    | "race new-race"                | "copy the team and the plan to a new draft"
+  delete   | "race"                         | "forget a race"
+  list     | ""                             | "name the races"
+  help     | ""                             | "print this"
+  quit     | ""                             | "close the connection"
 }
+
+pub fn help() -> Text {
+  Verb.all.map(verb => "help {synopsis(verb).pad_end(36)}{verb.purpose}\n").join("")
+}
+
+fn synopsis(verb: Verb) -> Text { "{verb.name.upper_ascii()} {verb.arguments}".trim_end() }
 
 type Tenths = Decimal(1)
 type Thousandths = Decimal(3)
@@ -52,11 +67,16 @@ type TenThousandths = Decimal(4)
 pub fn parse(line: [u8]) -> Request {
   text = line.utf8_lossy().lower_ascii()
   words = text.words().list()
-  first = words.first() else return :blank
-  verb = Verb.from_name(first) else fail Refusal(:unknown, "there's no such command")
+  verb = Verb.from_name(words.first() else "")
+    else fail Refusal(:unknown, "there's no such command, so connect again and send HELP")
   match (verb, words[1..]) {
+    (:help, []) => :help
+    (:quit, []) => :quit
+    (:list, []) => :list
     (:new, [race]) => :create(parse_name(race), track.olympic)
     (:new, [race, metres, laps]) => :create(parse_name(race), parse_track(metres, laps))
+    (:clone, [race, new_race]) => :clone(parse_name(race), parse_name(new_race))
+    (:delete, [race]) => :delete(parse_name(race))
     (:show, [race]) => :query(parse_name(race), :show)
     (:chart, [race]) => :query(parse_name(race), :chart)
     (:suggest, [race]) => :query(parse_name(race), :suggest)
@@ -89,9 +109,7 @@ fn parse_command(verb: Verb, words: [Str]) -> Command {
   }
 }
 
-fn usage(verb: Verb) -> Refusal {
-  Refusal(:usage, "{verb.name.upper_ascii()} {verb.arguments}")
-}
+fn usage(verb: Verb) -> Refusal { Refusal(:usage, synopsis(verb)) }
 
 fn parse_name(word: Str) -> Name {
   Name.of(word) else fail Refusal(:usage, "a name is up to {name.max_size} of a-z, 0-9, - and _")

@@ -38,11 +38,18 @@ pub type Race {
   pub readonly riders: List<Rider> = [],  // In their starting order.
   pub readonly ridden: List<Lap> = [],
   pub readonly drops: List<Drop> = [],
-  pub readonly plan: Plan,  // For the laps that are left.
+  pub readonly plan: Plan,      // For the laps that are left.
+  starting_plan: Plan? = none,  // What the trial began with.
   pub readonly stage: Stage = :drafting,
 } where riders.size <= team_size
   // **Distance.** The laps that were ridden and the plan for the rest cover the race exactly.
   claim @ridden.size + @plan.pace.size == @track.laps
+  claim if @starting_plan is some(whole) { whole.pace.size == @track.laps }
+  claim if @stage is :drafting | :signed_off {
+    @ridden.is_empty() and @starting_plan is none
+  } else {
+    @starting_plan is not none
+  }
   claim (@stage is :finished) == @plan.pace.is_empty()
   claim @stage is :drafting or @riders.size == team_size
 
@@ -78,6 +85,11 @@ pub Race is store.Row
 pub fn Race.new(track: Track) -> Race {
   pace = List.filled(track.laps, track.lap_time(first_draft_speed))
   Race { track, plan: Plan { pace, rotation: rotation.lap_each(track.laps) } }
+}
+
+// A new draft with the same team, and the plan as it was before any trial.
+pub fn Race.fresh_copy(self) -> Race {
+  Race { track: @track, riders: @riders, plan: @starting_plan else @plan }
 }
 
 pub fn Race.has_team(self) -> Bool { @riders.size == team_size }
@@ -253,6 +265,7 @@ pub fn Race.start(edit self) {
 
   @check_not_started()
   if not @is_approved() { fail Refusal(:stage, "APPROVE a plan first") }
+  @starting_plan = @plan
   @stage = :riding
 }
 

@@ -28,6 +28,13 @@ pub fn State.replace(edit self, name: Name, expected: Race, take race: Race) -> 
   true
 }
 
+pub fn State.names(self) -> List<Name> { @races.all().keys() }
+
+pub fn State.remove(edit self, name: Name) {
+  _ = @race(name)
+  @races.remove(name)
+}
+
 pub fn State.add(edit self, name: Name, take race: Race) {
   if @races.has(name) {
     fail Refusal(:exists, "there's already a race called {name}")

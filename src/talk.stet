@@ -25,42 +25,57 @@ pub fn handle_connection(edit connection: listener.Connection) {
   loop {
     connection.mark_idle()  // A shutdown doesn't wait for a connection that is between requests.
     line = connection.read_line(max_line_size)
-    reply = respond(protocol.parse(line)) catch e {
-      match e {
-        Refusal(refusal) => {
-          connection.send("ERR {refusal.kind.name} {refusal.message}\n")
-
-          // The client may be speaking another protocol, so its later lines mustn't be run.
-          if refusal.kind is :unknown { return }
-          continue
-        }
-        listener.EndReason(reason) => fail reason
-        error.Error(failure) => {
-          Log.line("can't save a change: {failure}")
-          return connection.send("ERR down the change may not have been saved\n")
-        }
-      }
-    }
-
+    if line.trim().is_empty() { continue }
+    (reply, is_last) = reply_to(line)
     connection.send(reply)
+    if is_last { return }
   }
 }
 
-// `cores.compute` gives none only when it's canceled, which a shutdown does.
+// Returns the reply, and whether to close the connection after it.
+fn reply_to(line: [u8]) -> (Text, Bool) {
+  {
+    request = protocol.parse(line)
+    (respond(request) + "OK\n", request is :quit)
+  } catch e {
+    match e {
+      // After an unknown command, the client may be speaking another protocol.
+      Refusal(refusal) => ("ERR {refusal.kind.name} {refusal.message}\n", refusal.kind is :unknown)
+      listener.EndReason(reason) => fail reason
+      error.Error(failure) => {
+        Log.line("can't save a change: {failure}")
+        ("ERR down the change may not have been saved\n", true)
+      }
+    }
+  }
+}
+
+// Returns the lines before the OK. `cores.compute` gives none only when a shutdown cancels it.
 fn respond(request: Request) -> Text {
   match request {
-    :blank => ""
+    :help => protocol.help()
+    :quit => ""
+    :list => database.state().names().map(name => "race {name}\n").join("")
     :create(name, track) => {
       database.change(rules.no_caller(), (state, _) => state.add(name, Race(track)))
-      "OK\n"
+      ""
+    }
+    :clone(name, new_name) => {
+      database.change(
+        rules.no_caller(),
+        (state, _) => state.add(new_name, state.race(name).fresh_copy()),
+      )
+      ""
+    }
+    :delete(name) => {
+      database.change(rules.no_caller(), (state, _) => state.remove(name))
+      ""
     }
     :query(name, query) => {
       race = database.state().race(name)
-      answer = cores.compute(() => commands.answer(name, race, query))
-        else fail listener.EndReason.draining
-      answer + "OK\n"
+      cores.compute(() => commands.answer(name, race, query)) else fail listener.EndReason.draining
     }
-    :command(name, command) => report.outlook(change_race(name, command)) + "OK\n"
+    :command(name, command) => report.outlook(change_race(name, command))
   }
 }
 
