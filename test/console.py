@@ -1,0 +1,100 @@
+#!/usr/bin/env python3
+"""Drives the built server over real sockets: the longest race, many coaches, a kill and a stop."""
+import os
+import socket
+import subprocess
+import time
+from concurrent.futures import ThreadPoolExecutor
+
+PORT = int(os.environ["PORT"])
+TEAM = ["ann 380 28", "bo 400 24", "cy 430 22", "di 370 20"]
+
+
+def start_server():
+    command = [os.environ["PROGRAM"], "--port", str(PORT), "--data", "data"]
+    server = subprocess.Popen(command, stdout=subprocess.PIPE)
+    assert server.stdout.readline().startswith(b"listening on")
+    return server
+
+
+class Coach:
+    def __init__(self):
+        self.stream = socket.create_connection(("127.0.0.1", PORT), timeout=120).makefile("rw")
+        self.slowest = 0
+
+    def ask(self, request):
+        """Returns the reply's lines, by their first word. The request has to be accepted."""
+        began = time.monotonic()
+        self.stream.write(request + "\n")
+        self.stream.flush()
+        reply = {}
+        while (line := self.stream.readline()) != "OK\n":
+            assert line and not line.startswith("ERR"), f"{request}: {line}"
+            word, rest = line.rstrip("\n").split(" ", 1)
+            reply.setdefault(word, []).append(rest)
+        self.slowest = max(self.slowest, time.monotonic() - began)
+        return reply
+
+    def draft(self, race, track, pace):
+        self.ask(f"NEW {race} {track}")
+        for rider in TEAM:
+            self.ask(f"RIDER {race} {rider}")
+        self.ask(f"PACE {race} {pace}")
+
+
+def laps_in(turns):
+    return sum(float(turn.split(":")[1]) for turn in turns.split() if turn != "out")
+
+
+def ride_the_longest_race():
+    coach = Coach()
+    coach.draft("long", "20000 40", "100")
+    for verb in ["SUGGEST", "ADOPT", "EASE", "ADOPT", "APPROVE", "START", "CHART"]:
+        coach.ask(f"{verb} long")
+    for lap in range(1, 40):
+        if lap == 20:
+            coach.ask("DROP long di")
+        # Ann never leaves the front, whatever is planned, so every lap is a surprise.
+        reply = coach.ask(f"LAP long {lap} 31.5 ann:1")
+        assert laps_in(reply["turns"][0]) == 40 - lap
+    assert coach.ask("LAP long 40 31.5")["finish"][0].startswith("21:00.000 with 3 riders")
+    print(f"the longest race's slowest reply took {coach.slowest:.2f} s")
+
+
+def plan_a_final(number):
+    coach = Coach()
+    coach.draft(f"final-{number}", "4000 16", "43 60.5")
+    turns = coach.ask(f"ADOPT final-{number}")["turns"][0]
+    assert coach.ask(f"APPROVE final-{number}")["status"] == ["approved"]
+    return turns
+
+
+def post_from_a_web_page():
+    with socket.create_connection(("127.0.0.1", PORT), timeout=120) as page:
+        try:
+            page.sendall(b"POST / HTTP/1.1\r\nHost: a\r\n\r\nDELETE long\n")
+            while page.recv(4096):
+                pass
+        except ConnectionError:
+            pass
+
+
+server = start_server()
+try:
+    ride_the_longest_race()
+    with ThreadPoolExecutor(40) as pool:
+        assert len(set(pool.map(plan_a_final, range(40)))) == 1
+
+    before = Coach().ask("SHOW long")
+    post_from_a_web_page()
+    server.kill()
+    server.wait()
+    server = start_server()
+    idle = Coach()
+    assert idle.ask("SHOW long") == before
+    assert len(idle.ask("LIST")["race"]) == 41
+
+    server.terminate()
+    assert server.wait(timeout=30) == 0
+finally:
+    server.kill()
