@@ -73,6 +73,9 @@ fn respond(request: Request) -> Text {
     }
     :query(name, query) => {
       race = database.state().race(name)
+
+      // A quick query shouldn't wait in line behind other coaches' searches.
+      if query is not :suggest { return commands.answer(name, race, query) }
       cores.compute(() => commands.answer(name, race, query)) else fail listener.EndReason.draining
     }
     :command(name, command) => report.outlook(change_race(name, command))
