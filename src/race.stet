@@ -1,5 +1,4 @@
 // One race, and the rules for changing it. Other modules can't write its fields.
-import arrays
 import server/store
 import ./effort
 import ./forecast { Energies, Plan, Situation }
@@ -121,11 +120,14 @@ pub fn Race.situation(self) -> Situation {
   require @has_team()
 
   riders = [@riders[0], @riders[1], @riders[2], @riders[3]]
-  reserves = match @ridden.last() {
-    none => arrays.map(riders, rider => effort.full_reserve(rider))
+  var reserves = [0; team_size]
+  for id, rider in riders {
+    reserves[id] = match @ridden.last() {
+      none => effort.full_reserve(rider)
 
-    // A rider who did more than the model allows evidently had it in them, but has nothing left.
-    some(lap) => arrays.map(lap.reserves[1], left => max(left, 0))
+      // A rider who did more than the model allows evidently had it in them, but has nothing left.
+      some(lap) => max(lap.reserves[1][id], 0)
+    }
   }
 
   Situation { track: @track, riders, reserves, last_lap: @ridden.last()?.time }

@@ -3,7 +3,6 @@
 // It builds plans half a lap at a time. Partial plans that have the riders in the same order, with
 // about the same reserves, have about the same future, so only the best of each such set is kept.
 // Nothing here is trusted: suggest.stet forecasts what it finds, and then decides.
-import arrays
 import ./effort
 import ./forecast { Energies, Situation }
 import ./line { Change, Line, team_size }
@@ -55,7 +54,7 @@ pub fn best_rotation(
 
 // Adds half lap number `at` to each candidate, in each way that's allowed.
 fn Search.extend(self, groups: [Group], at: Size) -> List<Group> {
-  fulls = arrays.map(@now.riders, rider => effort.full_reserve(rider))
+  fulls = @now.riders.map(rider => effort.full_reserve(rider))
   var next = List<Group>(), first_parent = 0
   for group in groups {
     for change in Change.all {
@@ -87,14 +86,18 @@ fn Search.extend(self, groups: [Group], at: Size) -> List<Group> {
 fn thin(edit candidates: List<Candidate>, width: Size) {
   if candidates.size <= width { return }
   candidates.sort_by_int(candidate => -candidate.reserves.sum() - candidate.lows.sum())
-  var cell = finest_cell
+  var cell_size = finest_cell
   while candidates.size > width {
     var seen = Set<Energies>()
-    candidates.retain(
-      candidate => seen.add(arrays.map(candidate.reserves, left => left.floor_div(cell)))
-    )
-    cell += cell / 2
+    candidates.retain(candidate => seen.add(cell_of(candidate.reserves, cell_size)))
+    cell_size += cell_size / 2
   }
+}
+
+fn cell_of(reserves: Energies, size: Int) -> Energies {
+  var cell = [0; team_size]
+  for id, left in reserves { cell[id] = left.floor_div(size) }
+  cell
 }
 
 fn trace_back(start: Line, layers: [List<Candidate>], best: Size) -> Rotation {
