@@ -17,3 +17,21 @@
 5. A dropped rider never returns.
 6. Replanning never changes a lap that has been ridden.
 7. A suggestion is never worse than the turns that I already have.
+
+## Other rules that a coach would notice
+- A new race has turns of one lap each at 50 km/h, until the coach drafts their own.
+- Turns belong to starting places, so ORDER and REMOVE give the same turns to other riders.
+- A plan lets a rider leave only from the front, at the end of a turn. DROP takes one from anywhere.
+- Nobody may skip a turn. Whoever comes to the front leads for at least half a lap, even after a drop.
+- In a trial the plan is approved whenever it holds, without asking. When it doesn't, the status is
+  "unapproved", and the best turns that were found are still shown. Only the coach changes the pace.
+- Each LAP or DROP may replace any turn that's left, even one that the coach has just typed.
+- A rider who is lost during a lap is reported before that lap's time, and counts as out for all of it.
+- A drop that leaves two riders is accepted, and ends the trial with no time.
+- The team can't be changed once a trial starts, and a lap can't be undone. To mend a mistyped lap,
+  CLONE the race and enter the laps again.
+- "overdrawn" adds up how far below zero a rider's modeled reserve went in the laps that were ridden.
+- Reserves are shown rounded down, so one that's below zero never looks like zero.
+- A race is 1 to 40 laps of 100 to 500 m, at 10 to 100 km/h. A rider has 50 to 1,000 W, 1 to 100 kJ,
+  30 to 200 kg and 0.1 to 0.5 m². A name is up to 24 of a-z, 0-9, - and _.
+- The server holds 10,000 races, and closes a connection that has been silent for four hours.
