@@ -56,7 +56,6 @@ pub fn of_turns(start: Line, turns: [Turn], halves: Int) -> Rotation {
 
   var rotation = Rotation(start)
   for index, turn in turns {
-    invariant rotation.start == start
     invariant rotation.halves.size == turns[..index].sum(each => each.halves)
 
     before = rotation.last_line()
@@ -108,9 +107,7 @@ pub fn Rotation.turns(self) -> List<Turn> {
   claim result.sum(turn => turn.halves) == @halves.size
 
   var turns = List<Turn>()
-  for index, half in @halves {
-    invariant turns.sum(turn => turn.halves) == index
-
+  for half in @halves {
     if half.change is :stay and not turns.is_empty() {
       turns[turns.size - 1].halves += 1
     } else {

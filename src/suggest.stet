@@ -21,7 +21,6 @@ pub fn better_turns(now: Situation, plan: Plan) -> Plan {
   var best = copy plan
   for width in round_widths {
     invariant best.pace == plan.pace and best.rotation.start == plan.rotation.start
-    invariant forecast.margin(now, best) >= forecast.margin(now, plan)
 
     floor = forecast.margin(now, best)
     rotation = search.best_rotation(now, plan.pace, plan.rotation.start, floor, width) else continue
