@@ -14,7 +14,20 @@ pub State is store.Tables
 pub const database = saved_state.Database<State>.new()
 
 pub State is saved_state.Stored {
-  fn rules(_before: State, _after: State, edit _tx: saved_state.Tx) {}
+  // Race's claims cover its methods. This also stops a whole race from being saved over a later
+  // one.
+  fn rules(before: State, after: State, edit tx: saved_state.Tx) {
+    is_kept = after.races.all_changes(before.races, (_, was, now) => keeps_history(was, now))
+    tx.guard_rule("a lap that was ridden, or a drop, is never changed", is_kept)
+  }
+}
+
+// A race may be added or deleted whole.
+fn keeps_history(before: Race?, after: Race?) -> Bool {
+  was = before else return true
+  now = after else return true
+  now.ridden.first_items(was.ridden.size) == was.ridden
+    and now.drops.first_items(was.drops.size) == was.drops
 }
 
 pub fn State.race(self, name: Name) -> Race {

@@ -1,0 +1,31 @@
+import ./samples
+import ./track { Track }
+
+fn trial() -> Race {
+  var race = Race(Track { metres: 750, laps: 3 })
+  for rider in samples.riders { race.enter_rider(rider) }
+  race.approve()
+  race.start()
+  race
+}
+
+// Returns whether the store's rules let `now` be saved over `was`.
+fn is_allowed(was: Race, now: Race) -> Bool {
+  var before = State {}, tx = saved_state.fake_tx("", Moment.epoch())
+  before.add("final", was)
+  var after = copy before
+  expect after.replace("final", was, now)
+  saved_state.run_rules(before, after, edit tx)
+  tx.broken_rule is none
+}
+
+test "a trial's history can grow, but can't be saved over" {
+  var fast = trial(), slow = trial(), short = trial()
+  fast.record_lap(1, 20_000, [])
+  slow.record_lap(1, 22_000, [])
+  short.drop_rider("di")
+  expect is_allowed(trial(), fast) and is_allowed(trial(), short)
+  expect not is_allowed(fast, slow)
+    and not is_allowed(fast, trial())
+    and not is_allowed(short, trial())
+}
