@@ -64,9 +64,83 @@ pub proof fn the_leader_works_hardest(rider: Rider, stretch: Stretch, shelter: S
   claim work(rider, stretch, shelter) <= work(rider, stretch, :front)
 }
 
+// **The harm.** If either of these were ever false, a search would find the energy that it invents.
+pub proof fn nothing_comes_free(
+  rider: Rider,
+  track: Track,
+  lap_time: LapTime,
+  previous: LapTime?,
+  shelter: Shelter,
+) {
+  claim work(rider, Stretch(track, lap_time, previous, true), shelter)
+    >= work(rider, Stretch(track, lap_time, previous, false), shelter)
+  claim work(rider, Stretch(track, lap_time, none, false), shelter)
+    >= work(rider, Stretch(track, lap_time, previous, false), shelter)
+
+  further_is_harder(
+    rider,
+    Stretch(track, lap_time, previous, false),
+    Stretch(track, lap_time, previous, true),
+    shelter,
+  )
+}
+
+proof fn further_is_harder(rider: Rider, short: Stretch, long: Stretch, shelter: Shelter) {
+  require short.length <= long.length and short == Stretch { ..long, length: short.length }
+  claim work(rider, short, shelter) <= work(rider, long, shelter)
+
+  slow = short.length * 2_000 / short.lap_time
+  fast = long.length * 2_000 / long.lap_time
+  prove 0 <= slow <= fast
+  prove rider.drag_area * slow * slow <= rider.drag_area * fast * fast
+  less = rider.drag_area * slow * slow * air_grams_per_cubic_metre / 20_000_000_000
+  more = rider.drag_area * fast * fast * air_grams_per_cubic_metre / 20_000_000_000
+  prove 0 <= less <= more
+  prove 0 <= less * shelter.percent / 100 <= more * shelter.percent / 100
+  rolling = rider.mass * rolling_millinewtons_per_kilogram
+  prove (less * shelter.percent / 100 + rolling) * short.length
+    <= (more * shelter.percent / 100 + rolling) * long.length
+}
+
 // The work above the rider's sustainable power. It's negative if they have power to spare.
 pub fn excess(rider: Rider, stretch: Stretch, shelter: Shelter) -> Int {
   work(rider, stretch, shelter) - rider.power * stretch.lap_time / 2
+}
+
+// README.md's model, with its own figures, for a rider who meets `air_percent` of the air. It
+// shares nothing with the code above, so that a slip in either one fails the proof that they agree.
+pub spec fn modeled_excess(
+  rider: Rider,
+  track: Track,
+  lap_time: LapTime,
+  previous: LapTime?,
+  has_changeover: Bool,
+  air_percent: Int,
+) -> Int {
+  opaque
+
+  half_lap = track.metres * 500 / track.laps  // Lengths are in millimetres.
+  length = if has_changeover { half_lap + 2_000 } else { half_lap }
+  speed = length * 2_000 / lap_time
+  air = (rider.drag_area * speed * speed * 1_200 / 20_000_000_000) * air_percent / 100
+  rolling = rider.mass * 25
+
+  lap_speed = half_lap * 2_000 / lap_time
+  speed_before = if previous is some(time) { half_lap * 2_000 / time } else { 0 }
+  speeding_up = rider.mass * (lap_speed * lap_speed - speed_before * speed_before) / 4_000
+  max((air + rolling) * length / 1_000 + speeding_up, 0) - rider.power * lap_time / 2
+}
+
+pub proof fn excess_is_as_modeled(
+  rider: Rider,
+  track: Track,
+  lap_time: LapTime,
+  previous: LapTime?,
+  has_changeover: Bool,
+  shelter: Shelter,
+) {
+  claim excess(rider, Stretch(track, lap_time, previous, has_changeover), shelter)
+    == modeled_excess(rider, track, lap_time, previous, has_changeover, shelter.percent)
 }
 
 pub fn full_reserve(rider: Rider) -> Int { rider.reserve * 1_000 }

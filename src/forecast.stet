@@ -41,11 +41,49 @@ pub fn Situation.excess(self, pace: [LapTime], at: Size, half: Half, id: RiderId
   effort.excess(@riders[id], stretch, shelter(half, id) else return 0)
 }
 
-spec fn excess_at(now: Situation, plan: Plan, at: Int, id: RiderId) -> Int {
-  if 0 <= at < plan.rotation.halves.size {
-    now.excess(plan.pace, at, plan.rotation.halves[at], id)
-  } else {
-    0
+// The model of what half lap number `at` asks of a rider. It goes by who is riding where, and not
+// by the change that the half lap is marked with.
+pub spec fn excess_at(now: Situation, plan: Plan, at: Int, id: RiderId) -> Int {
+  halves = plan.rotation.halves
+  if not (0 <= at < halves.size and halves[at].line.order.has(id)) { return 0 }
+
+  order = halves[at].line.order
+  last_leader = if at == 0 { plan.rotation.start.order[0] } else { halves[at - 1].line.order[0] }
+  effort.modeled_excess(
+    now.riders[id],
+    now.track,
+    plan.pace[at / 2],
+    previous: if at < 2 { now.last_lap } else { plan.pace[at / 2 - 1] },
+    has_changeover: order[0] != last_leader,
+    air_percent: modeled_air_percent(order, last_leader, id),
+  )
+}
+
+spec fn modeled_air_percent(order: [RiderId], last_leader: RiderId, id: RiderId) -> Int {
+  if order.get(0) == id { return 100 }
+  if id == last_leader { return 75 }
+  if order.get(1) == id { 64 } else { 52 }
+}
+
+proof fn excess_is_as_modeled(now: Situation, plan: Plan, at: Size, id: RiderId) {
+  require at < plan.rotation.halves.size
+  claim now.excess(plan.pace, at, plan.rotation.halves[at], id) == excess_at(now, plan, at, id)
+
+  half = plan.rotation.halves[at]
+  before = if at == 0 { plan.rotation.start } else { plan.rotation.halves[at - 1].line }
+  prove line.follows(before, half.change, half.line)
+  prove (half.change is :stay) == (half.line.order[0] == before.order[0])
+  if shelter(half, id) is some(place) {
+    prove place.percent == modeled_air_percent(half.line.order, before.order[0], id)
+    previous = if at < 2 { now.last_lap } else { plan.pace[at / 2 - 1] }
+    effort.excess_is_as_modeled(
+      now.riders[id],
+      now.track,
+      plan.pace[at / 2],
+      previous,
+      half.change is not :stay,
+      place,
+    )
   }
 }
 
@@ -78,6 +116,7 @@ pub fn reserves(now: Situation, plan: Plan) -> List<Energies> {
 
     for id in 0..team_size {
       excess = now.excess(plan.pace, at, half, id)
+      proof excess_is_as_modeled(now, plan, at, id)
       left[id] = effort.reserve_after(effort.full_reserve(now.riders[id]), left[id], excess)
     }
 
