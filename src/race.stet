@@ -32,6 +32,16 @@ pub data Lap {
   reserves: [Energies; 2],  // After each half. One is negative if its rider did more than modeled.
 } where rotation.halves.size == 2
 
+// Whether a lap's reserves are the model's, for its own time and turns.
+spec fn Lap.is_modeled_from(self, before: Situation) -> Bool {
+  as_ridden = Plan { pace: [@time], rotation: @rotation }
+  every half in 0..2 {
+    every id in 0..team_size {
+      @reserves[half][id] == forecast.modeled_reserve(before, as_ridden, id, half + 1)
+    }
+  }
+}
+
 pub type Race {
   pub readonly track: Track,
   pub readonly riders: List<Rider> = [],  // In their starting order.
@@ -65,6 +75,15 @@ pub type Race {
   }
   claim every method {
     if old @has_started() { @has_started() and @riders == old @riders }
+  }
+
+  // **Reserves.** Laps are added one at a time, each with what the model says that it left a rider.
+  claim every method {
+    if @ridden.size > old @ridden.size {
+      old @stage is :riding
+        and @ridden.size == old @ridden.size + 1
+        and @ridden[@ridden.size - 1].is_modeled_from(old @situation())
+    }
   }
 
   // **Dropped riders.** They have no place in the plan, and nobody ever joins the line.
@@ -118,6 +137,18 @@ fn Race.check_not_over(self) {
 // The team as it begins the plan.
 pub fn Race.situation(self) -> Situation {
   require @has_team()
+  claim result.track == @track and result.riders[..] == @riders
+
+  // The first lap is from a standing start, with full reserves. Each later one goes on from the
+  // time and the reserves of the lap before it.
+  claim if @ridden.is_empty() {
+    result.last_lap is none
+      and every id in 0..team_size { result.reserves[id] == 1_000 * @riders[id].reserve }
+  } else {
+    lap = @ridden[@ridden.size - 1]
+    result.last_lap == lap.time
+      and every id in 0..team_size { result.reserves[id] == max(lap.reserves[1][id], 0) }
+  }
 
   riders = [@riders[0], @riders[1], @riders[2], @riders[3]]
   var reserves = [0; team_size]
@@ -255,6 +286,13 @@ pub fn Race.is_approved(self) -> Bool {
   // **Reserves.** An approved plan never takes a modeled reserve below zero.
   claim if result {
     @has_team() and forecast.nobody_runs_out(@situation(), @plan)
+  }
+
+  // A draft is never approved without the coach, and a trial's plan always is if it holds.
+  claim if @stage is :signed_off | :riding {
+    result == forecast.nobody_runs_out(@situation(), @plan)
+  } else {
+    not result
   }
 
   (@stage is :signed_off | :riding) and forecast.holds(@situation(), @plan)
