@@ -215,6 +215,11 @@ pub fn Race.set_pace(edit self, speeds: [Speed]) {
 }
 
 pub fn Race.set_turns(edit self, turns: [NamedTurn]) {
+  // **Turns.** The plan is the one that the coach typed.
+  claim if succeeds {
+    is_led_as(@plan.rotation, @riders, turns) and @plan.pace == old @plan.pace
+  }
+
   @check_can_plan()
   laid_out = @lay_out(turns, @plan.pace.size)
   @withdraw_approval()
@@ -241,8 +246,12 @@ fn Race.lay_out(self, named: [NamedTurn], laps: Size) -> Rotation {
     result.start == @plan.rotation.start and result.halves.size == 2 * laps
   }
 
+  claim if succeeds { is_led_as(result, @riders, named) }
+
   var turns = List<Turn>()
-  for turn in named {
+  for at, turn in named {
+    invariant turns == numbered(@riders, named[..at]) and are_on_team(@riders, named[..at])
+
     turns.push(Turn {
       rider: @rider_id(turn.rider),
       halves: turn.halves,
@@ -259,6 +268,24 @@ fn Race.lay_out(self, named: [NamedTurn], laps: Size) -> Rotation {
       :too_few_riders => Refusal(:rotation, "three riders have to finish")
     }
   }
+}
+
+pub spec fn is_led_as(led: Rotation, riders: [Rider], named: [NamedTurn]) -> Bool {
+  are_on_team(riders, named)
+    and rotation.leads(led.halves) == rotation.written_out(numbered(riders, named))
+}
+
+spec fn are_on_team(riders: [Rider], named: [NamedTurn]) -> Bool {
+  every turn in named { riders.any(rider => rider.name == turn.rider) }
+}
+
+// The same turns, with each rider's starting place for their name.
+spec fn numbered(riders: [Rider], named: [NamedTurn]) -> [Turn] {
+  named.map(turn => Turn {
+    rider: min(riders.find_where(rider => rider.name == turn.rider) else 0, team_size - 1),
+    halves: turn.halves,
+    after_pull_out: turn.after_pull_out,
+  })
 }
 
 // ## Approval
@@ -327,6 +354,16 @@ pub fn Race.record_lap(edit self, number: Int, milliseconds: Int, turns: [NamedT
   claim if succeeds {
     @ridden[number - 1].rotation.start == old @plan.rotation.start
       and @plan.rotation.start == @ridden[number - 1].rotation.last_line()
+  }
+
+  // **Turns.** The lap is saved as it was led.
+  claim if succeeds {
+    led = @ridden[number - 1].rotation
+    if turns.is_empty() {
+      led.halves == (old @plan.rotation.halves)[..2]
+    } else {
+      is_led_as(led, @riders, turns)
+    }
   }
 
   @check_riding()

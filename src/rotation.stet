@@ -31,6 +31,29 @@ pub type BadTurns =
   | out_of_order(turn: Size, expected: RiderId)
   | too_few_riders
 
+// What can be seen of one half lap from the side of the track.
+pub data Lead { rider: RiderId, after_pull_out: Bool }
+
+pub spec fn leads(halves: [Half]) -> [Lead] {
+  halves.map(half => Lead { rider: half.line.order[0], after_pull_out: half.change is :pull_out })
+}
+
+// What these turns mean, half a lap at a time.
+pub spec fn written_out(turns: [Turn]) -> [Lead] {
+  last = turns.last() else return []
+  written_out(turns[..turns.size - 1])
+    + [Lead { rider: last.rider, after_pull_out: last.after_pull_out }]
+    + staying(last.rider, last.halves - 1)
+}
+
+spec fn staying(rider: RiderId, halves: Int) -> [Lead] {
+  if halves <= 0 {
+    []
+  } else {
+    staying(rider, halves - 1) + [Lead { rider, after_pull_out: false }]
+  }
+}
+
 pub fn Rotation.new(take start: Line) -> Rotation { Rotation { start } }
 
 pub fn Rotation.last_line(self) -> Line { @halves.last()?.line else @start }
@@ -51,12 +74,16 @@ pub fn of_turns(start: Line, turns: [Turn], halves: Int) -> Rotation {
   claim if succeeds { result.start == start and result.halves.size == halves }
   claim if succeeds { turns.sum(turn => turn.halves) == halves }
 
+  // **Turns.** Each half lap is led by the rider who was named, and nobody else leaves the race.
+  claim if succeeds { leads(result.halves) == written_out(turns) }
+
   total = turns.sum(turn => Int(turn.halves))
   if total != halves { fail BadTurns.wrong_distance(total) }
 
   var rotation = Rotation(start)
   for index, turn in turns {
     invariant rotation.halves.size == turns[..index].sum(each => each.halves)
+    invariant leads(rotation.halves) == written_out(turns[..index])
 
     before = rotation.last_line()
     change = opening_change(before, turn, is_first: index == 0)
@@ -66,7 +93,16 @@ pub fn of_turns(start: Line, turns: [Turn], halves: Int) -> Rotation {
     }
 
     if not rotation.push(change) { fail BadTurns.too_few_riders }
-    for _ in 1..turn.halves { _ = rotation.push(:stay) }
+    spec begun = leads(rotation.halves)
+    prove begun
+      == written_out(turns[..index])
+        + [Lead { rider: turn.rider, after_pull_out: turn.after_pull_out }]
+    for done in 1..turn.halves {
+      invariant rotation.last_line().leader() == turn.rider
+      invariant leads(rotation.halves) == begun + staying(turn.rider, done - 1)
+
+      _ = rotation.push(:stay)
+    }
   }
 
   rotation
@@ -87,13 +123,24 @@ pub fn lap_each(laps: track.Laps) -> Rotation {
   }
 }
 
+pub spec fn carries_on(start: Line, halves: [Half]) -> Bool {
+  every i in 0..halves.size {
+    line.follows(if i == 0 { start } else { halves[i - 1].line }, halves[i].change, halves[i].line)
+  }
+}
+
 // These changes at the same places, for a team that may be in another order than was planned. A
 // pull-out that would leave too few riders becomes a swing, and a new leader stays.
 pub fn of_changes(start: Line, halves: [Half]) -> Rotation {
   claim result.start == start and result.halves.size == halves.size
 
+  // Nothing is altered if the team is in the order that was planned.
+  claim if carries_on(start, halves) { result.halves == halves }
+
   var rotation = Rotation(start)
-  for half in halves {
+  for at, half in halves {
+    invariant if carries_on(start, halves) { rotation.halves == halves[..at] }
+
     _ = rotation.push(half.change) or rotation.push(:swing) or rotation.push(:stay)
   }
 
@@ -106,8 +153,15 @@ pub fn Rotation.turns(self) -> List<Turn> {
   // **Distance.** The turns that a coach is shown leave no half lap out, and count none twice.
   claim result.sum(turn => turn.halves) == @halves.size
 
+  // **Turns.** They say who leads each half lap, and who leaves the race.
+  claim written_out(result) == leads(@halves)
+
   var turns = List<Turn>()
-  for half in @halves {
+  for at, half in @halves {
+    invariant turns.is_empty() == (at == 0)
+    invariant if at > 0 { turns[turns.size - 1].rider == @halves[at - 1].line.leader() }
+    invariant written_out(turns) == leads(@halves[..at])
+
     if half.change is :stay and not turns.is_empty() {
       turns[turns.size - 1].halves += 1
     } else {
@@ -120,6 +174,24 @@ pub fn Rotation.turns(self) -> List<Turn> {
   }
 
   turns
+}
+
+// The turns leave nothing out: two plans that are shown with the same turns are the same plan.
+pub proof fn turns_fix_the_rotation(a: Rotation, b: Rotation) {
+  require a.start == b.start and leads(a.halves) == leads(b.halves)
+  claim a == b
+
+  prove a.halves.size == leads(a.halves).size
+  prove every at in 0..a.halves.size { a.halves[at] == b.halves[at] } by { same_half(a, b, at) }
+}
+
+proof fn same_half(a: Rotation, b: Rotation, at: Size) {
+  require a.start == b.start and leads(a.halves) == leads(b.halves)
+  require at < a.halves.size and at < b.halves.size
+  claim a.halves[at] == b.halves[at]
+
+  if at > 0 { same_half(a, b, at - 1) }
+  prove leads(a.halves)[at] == leads(b.halves)[at]
 }
 
 // **Dropped riders.** Whoever rides a half lap was at the start, and in every half lap before it.
