@@ -54,6 +54,10 @@ pub fn Line.without(self, rider: RiderId) -> Line? {
   claim (result is none) == (@order.size == 3)
   claim if result is some(rest) { rest.order == @order.filter(id => id != rider) }
 
+  // A rider who is left at the front has a turn to take, and one who was there already keeps
+  // theirs.
+  claim if result is some(rest) { rest.has_led == (@has_led and rest.order[0] == @order[0]) }
+
   order = @order.filter(id => id != rider)
   if order.size < finishers { return none }
   Line { order, has_led: @has_led and rider != @leader() }

@@ -2,7 +2,7 @@
 import server/store
 import ./effort
 import ./forecast { Energies, Plan, Situation }
-import ./line { RiderId, team_size }
+import ./line { Line, RiderId, team_size }
 import ./name { Name }
 import ./refusal { Refusal }
 import ./rider { Rider }
@@ -55,12 +55,27 @@ pub type Race {
   claim @ridden.size + @plan.pace.size == @track.laps
   claim if @starting_plan is some(whole) { whole.pace.size == @track.laps }
   claim if @stage is :drafting | :signed_off {
-    @ridden.is_empty() and @starting_plan is none
+    @ridden.is_empty() and @drops.is_empty() and @starting_plan is none
   } else {
     @starting_plan is not none
   }
   claim (@stage is :finished) == @plan.pace.is_empty()
   claim @stage is :drafting or @riders.size == team_size
+
+  // A name in a request or a reply means just one rider.
+  // allow(slow-guard): a team has at most four riders.
+  claim every i in 0..@riders.size {
+    every j in 0..i { @riders[i].name != @riders[j].name }
+  }
+
+  // **Rotation.** The plan begins in the order that the team is really in, and so does each lap.
+  claim @stage is :abandoned or is_actual_line(@plan.rotation.start, @ridden, @drops)
+  claim if @starting_plan is some(whole) { is_actual_line(whole.rotation.start, [], []) }
+  claim every method {
+    if @ridden.size > old @ridden.size {
+      @ridden[@ridden.size - 1].rotation.start == old @plan.rotation.start
+    }
+  }
 
   // Before a trial, an approval doesn't outlast a change to what was approved.
   claim every method {
@@ -69,10 +84,12 @@ pub type Race {
     }
   }
 
-  // **History.** Nothing changes a lap that has been ridden, or who the riders of a trial are.
+  // **History.** Nothing changes a lap that has been ridden, a drop, or who the riders of a trial
+  // are.
   claim every method {
     @ridden.size >= old @ridden.size and @ridden[..old @ridden.size] == old @ridden
   }
+  claim every method { (old @drops).is_prefix_of(@drops) }
   claim every method {
     if old @has_started() { @has_started() and @riders == old @riders }
   }
@@ -99,6 +116,19 @@ pub type Race {
   }
 
 pub Race is store.Row
+
+// The team is as the last lap left it, less whoever has been dropped. A rider whom a drop has
+// brought to the front hasn't led yet, and nor has anyone at the start.
+spec fn is_actual_line(now: Line, ridden: [Lap], drops: [Drop]) -> Bool {
+  left = if ridden.last() is some(lap) {
+    lap.rotation.halves[1].line.order[..]
+  } else {
+    [0, 1, 2, 3]
+  }
+
+  now.order == left.filter(id => not drops.any(lost => lost.rider == id))
+    and now.has_led == (not ridden.is_empty() and now.order[0] == left[0])
+}
 
 pub fn Race.new(track: Track) -> Race {
   pace = List.filled(track.laps, track.lap_time(first_draft_speed))
@@ -378,6 +408,13 @@ pub fn Race.record_lap(edit self, number: Int, milliseconds: Int, turns: [NamedT
     @lay_out(turns, 1)
   }
 
+  spec after = led.halves[1].line
+  prove every id in after.order { planned.start.order.has(id) } by {
+    rotation.nobody_returns(led, 1, id)
+  }
+
+  prove every id in after.order { not @drops.any(lost => lost.rider == id) }
+  prove after.order.filter(id => not @drops.any(lost => lost.rider == id)) == after.order
   reserves = forecast.reserves(@situation(), Plan { pace: [time], rotation: led })
   rest = Plan {
     pace: copy @plan.pace[1..],
@@ -399,6 +436,12 @@ pub fn Race.drop_rider(edit self, name: Name) {
       and (@stage is :abandoned
         or @plan.rotation.start.order
           == (old @plan.rotation.start.order).filter(id => id != lost.rider))
+  }
+
+  // **No skipped turn.** If the leader is lost, the rider behind leads the next half lap.
+  claim if succeeds and @stage is :riding {
+    was = old @plan.rotation.start.order
+    if @riders[was[0]].name == name { @plan.rotation.halves[0].line.leader() == was[1] }
   }
 
   @check_riding()

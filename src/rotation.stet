@@ -115,7 +115,7 @@ fn opening_change(before: Line, turn: Turn, is_first: Bool) -> Change {
 
 // Turns of one lap each, as a first draft.
 pub fn lap_each(laps: track.Laps) -> Rotation {
-  claim result.halves.size == 2 * laps
+  claim result.start == line.starting() and result.halves.size == 2 * laps
 
   turns = List.filled_by(laps, lap => Turn { rider: lap % line.team_size, halves: 2 })
   of_turns(line.starting(), turns, 2 * laps) catch _ {
@@ -192,6 +192,16 @@ proof fn same_half(a: Rotation, b: Rotation, at: Size) {
 
   if at > 0 { same_half(a, b, at - 1) }
   prove leads(a.halves)[at] == leads(b.halves)[at]
+}
+
+// **No skipped turn.** Whoever is second in line is the next to lead, and a rider who hasn't led
+// yet can't give way.
+pub proof fn nobody_skips_a_turn(rotation: Rotation, at: Size) {
+  require at < rotation.halves.size
+
+  spec before = if at == 0 { rotation.start } else { rotation.halves[at - 1].line }
+  spec leader = rotation.halves[at].line.order[0]
+  claim leader == before.order[0] or (leader == before.order[1] and before.has_led)
 }
 
 // **Dropped riders.** Whoever rides a half lap was at the start, and in every half lap before it.
