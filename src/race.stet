@@ -160,6 +160,10 @@ pub fn Race.check_can_plan(self) {
   @check_team()
 }
 
+pub spec fn Race.can_plan(self) -> Bool {
+  @riders.size == 4 and @stage is :drafting | :signed_off | :riding
+}
+
 fn Race.check_not_over(self) {
   if @is_over() { fail Refusal(:stage, "the trial is over") }
 }
@@ -245,6 +249,8 @@ pub fn Race.set_pace(edit self, speeds: [Speed]) {
 }
 
 pub fn Race.set_turns(edit self, turns: [NamedTurn]) {
+  claim succeeds == ((old self).can_plan() and (old self).can_ride(turns, old @plan.pace.size))
+
   // **Turns.** The plan is the one that the coach typed.
   claim if succeeds {
     is_led_as(@plan.rotation, @riders, turns) and @plan.pace == old @plan.pace
@@ -276,6 +282,7 @@ fn Race.lay_out(self, named: [NamedTurn], laps: Size) -> Rotation {
     result.start == @plan.rotation.start and result.halves.size == 2 * laps
   }
 
+  claim succeeds == @can_ride(named, laps)
   claim if succeeds { is_led_as(result, @riders, named) }
 
   var turns = List<Turn>()
@@ -298,6 +305,14 @@ fn Race.lay_out(self, named: [NamedTurn], laps: Size) -> Rotation {
       :too_few_riders => Refusal(:rotation, "three riders have to finish")
     }
   }
+}
+
+// Whether these turns cover that many laps, in order, from where the team is now.
+pub spec fn Race.can_ride(self, named: [NamedTurn], laps: Int) -> Bool {
+  turns = numbered(@riders, named)
+  are_on_team(@riders, named)
+    and turns.sum(turn => turn.halves) == 2 * laps
+    and rotation.are_in_order(@plan.rotation.start, turns)
 }
 
 pub spec fn is_led_as(led: Rotation, riders: [Rider], named: [NamedTurn]) -> Bool {
@@ -373,6 +388,13 @@ fn Race.check_riding(self) {
 
 // Fixes the next lap, and revises the turns after it. Without `turns`, it was led as planned.
 pub fn Race.record_lap(edit self, number: Int, milliseconds: Int, turns: [NamedTurn]) {
+  // A lap that could have been ridden is never refused, whatever it did to the reserves.
+  claim succeeds
+    == (old @stage is :riding
+      and number == old @ridden.size + 1
+      and @track.lap_time(100) <= milliseconds <= @track.lap_time(10)
+      and (turns.is_empty() or (old self).can_ride(turns, 1)))
+
   claim if succeeds {
     @ridden.size == number == old @ridden.size + 1
       and @ridden[number - 1].time == milliseconds
@@ -429,6 +451,9 @@ pub fn Race.record_lap(edit self, number: Int, milliseconds: Int, turns: [NamedT
 
 // Takes a rider out from the start of the next lap, and revises the turns.
 pub fn Race.drop_rider(edit self, name: Name) {
+  claim succeeds
+    == (old @stage is :riding
+      and (old @plan.rotation.start.order).any(id => @riders[id].name == name))
   claim if succeeds {
     @drops.last() is some(lost)
       and @riders[lost.rider].name == name

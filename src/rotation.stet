@@ -54,6 +54,24 @@ spec fn staying(rider: RiderId, halves: Int) -> [Lead] {
   }
 }
 
+// Whether each turn goes to the rider whose turn it is, with three or more left in the race.
+pub spec fn are_in_order(start: Line, turns: [Turn]) -> Bool {
+  last = turns.last() else return true
+  order = order_during_last(start, turns)
+  are_in_order(start, turns[..turns.size - 1])
+    and order.size >= 3
+    and order[0] == last.rider
+    and (turns.size > 1 or start.has_led or last.rider == start.order[0])
+}
+
+spec fn order_during_last(start: Line, turns: [Turn]) -> [RiderId] {
+  last = turns.last() else return start.order
+  before = order_during_last(start, turns[..turns.size - 1])
+  leader = before.first() else return []
+  if last.after_pull_out { return before[1..] }
+  if turns.size == 1 and last.rider == leader { before } else { before[1..] + [leader] }
+}
+
 pub fn Rotation.new(take start: Line) -> Rotation { Rotation { start } }
 
 pub fn Rotation.last_line(self) -> Line { @halves.last()?.line else @start }
@@ -72,7 +90,7 @@ pub fn Rotation.push(edit self, change: Change) -> Bool {
 // Lays the turns out over `halves` half laps. The first may continue the present leader's turn.
 pub fn of_turns(start: Line, turns: [Turn], halves: Int) -> Rotation {
   claim if succeeds { result.start == start and result.halves.size == halves }
-  claim if succeeds { turns.sum(turn => turn.halves) == halves }
+  claim succeeds == (turns.sum(turn => turn.halves) == halves and are_in_order(start, turns))
 
   // **Turns.** Each half lap is led by the rider who was named, and nobody else leaves the race.
   claim if succeeds { leads(result.halves) == written_out(turns) }
@@ -84,7 +102,11 @@ pub fn of_turns(start: Line, turns: [Turn], halves: Int) -> Rotation {
   for index, turn in turns {
     invariant rotation.halves.size == turns[..index].sum(each => each.halves)
     invariant leads(rotation.halves) == written_out(turns[..index])
+    invariant are_in_order(start, turns[..index])
+    invariant rotation.last_line().order == order_during_last(start, turns[..index])
+    invariant rotation.last_line().has_led == (index > 0 or start.has_led)
 
+    proof one_bad_turn_spoils_all(start, turns, index + 1)
     before = rotation.last_line()
     change = opening_change(before, turn, is_first: index == 0)
     expected = before.order[if change is :stay or not before.has_led { 0 } else { 1 }]
@@ -99,6 +121,7 @@ pub fn of_turns(start: Line, turns: [Turn], halves: Int) -> Rotation {
         + [Lead { rider: turn.rider, after_pull_out: turn.after_pull_out }]
     for done in 1..turn.halves {
       invariant rotation.last_line().leader() == turn.rider
+      invariant rotation.last_line().order == order_during_last(start, turns[..index + 1])
       invariant leads(rotation.halves) == begun + staying(turn.rider, done - 1)
 
       _ = rotation.push(:stay)
@@ -106,6 +129,15 @@ pub fn of_turns(start: Line, turns: [Turn], halves: Int) -> Rotation {
   }
 
   rotation
+}
+
+proof fn one_bad_turn_spoils_all(start: Line, turns: [Turn], count: Int) {
+  require 0 <= count <= turns.size
+  claim if are_in_order(start, turns) { are_in_order(start, turns[..count]) }
+
+  if count < turns.size {
+    one_bad_turn_spoils_all(start, turns[..turns.size - 1], count)
+  }
 }
 
 fn opening_change(before: Line, turn: Turn, is_first: Bool) -> Change {
@@ -156,11 +188,17 @@ pub fn Rotation.turns(self) -> List<Turn> {
   // **Turns.** They say who leads each half lap, and who leaves the race.
   claim written_out(result) == leads(@halves)
 
+  // TURNS would take them as they are.
+  claim are_in_order(@start, result)
+
   var turns = List<Turn>()
   for at, half in @halves {
     invariant turns.is_empty() == (at == 0)
     invariant if at > 0 { turns[turns.size - 1].rider == @halves[at - 1].line.leader() }
     invariant written_out(turns) == leads(@halves[..at])
+    invariant are_in_order(@start, turns)
+    invariant order_during_last(@start, turns)
+      == if at == 0 { @start.order } else { @halves[at - 1].line.order }
 
     if half.change is :stay and not turns.is_empty() {
       turns[turns.size - 1].halves += 1

@@ -26,6 +26,9 @@ pub type Speed = KilometresPerHour where 10 <= it <= 100
 
 // The time of a lap at this speed, to the nearest millisecond.
 pub fn Track.lap_time(self, speed: Speed) -> LapTime {
+  // At v hundredths of a km/h, a metre takes 360,000 / v ms.
+  claim 2 * (result * @laps * speed.units - @metres * 360_000).abs() <= @laps * speed.units
+
   (@metres * 720_000 / (@laps * speed.units) + 1) / 2
 }
 
