@@ -168,6 +168,78 @@ proof fn no_free_energy(now: Situation, plan: Plan, id: RiderId, halves: Int) {
   if halves > 0 { no_free_energy(now, plan, id, halves - 1) }
 }
 
+// A rider who is out before a plan begins is left as they were, whatever the plan.
+pub proof fn nothing_is_asked_of(now: Situation, plan: Plan, id: RiderId, halves: Int) {
+  require not plan.rotation.start.order.has(id) and 0 <= halves <= plan.rotation.halves.size
+  claim modeled_reserve(now, plan, id, halves) == now.reserves[id]
+
+  if halves > 0 {
+    nothing_is_asked_of(now, plan, id, halves - 1)
+    if plan.rotation.halves[halves - 1].line.order.has(id) {
+      rotation.nobody_returns(plan.rotation, halves - 1, id)
+    }
+  }
+}
+
+// Whether `rest` is what's left of a plan after its first lap, and `later` the team after that lap.
+// It says nothing about the reserves.
+pub spec fn is_a_lap_on(now: Situation, plan: Plan, later: Situation, rest: Plan) -> Bool {
+  plan.pace.size >= 1
+    and rest.pace == plan.pace[1..]
+    and rest.rotation.start == plan.rotation.halves[1].line
+    and rest.rotation.halves == plan.rotation.halves[2..]
+    and later.track == now.track
+    and later.riders == now.riders
+    and later.last_lap == plan.pace[0]
+}
+
+// What's left of a plan that holds still holds, once its first lap has been ridden as planned.
+pub proof fn holds_a_lap_on(now: Situation, plan: Plan, lap: Plan, later: Situation, rest: Plan) {
+  require nobody_runs_out(now, plan) and is_a_lap_on(now, plan, later, rest)
+  require lap.pace == plan.pace[..1] and lap.rotation.start == plan.rotation.start
+  require lap.rotation.halves == plan.rotation.halves[..2]
+  require every id in 0..team_size {
+    later.reserves[id] == max(modeled_reserve(now, lap, id, 2), 0)
+  }
+
+  claim nobody_runs_out(later, rest)
+
+  prove every id in 0..team_size {
+    modeled_reserve(now, lap, id, 2) == modeled_reserve(now, plan, id, 2)
+  } by {
+    prove excess_at(now, lap, 0, id) == excess_at(now, plan, 0, id)
+    prove excess_at(now, lap, 1, id) == excess_at(now, plan, 1, id)
+    unfold modeled_reserve(now, lap, id, 2) 3
+    unfold modeled_reserve(now, plan, id, 2) 3
+  }
+
+  prove every halves in 1..=rest.rotation.halves.size {
+    every id in 0..team_size {
+      modeled_reserve(later, rest, id, halves) == modeled_reserve(now, plan, id, halves + 2)
+    }
+  } by {
+    forecast_carries_on(now, plan, later, rest, id, halves)
+  }
+}
+
+proof fn forecast_carries_on(
+  now: Situation,
+  plan: Plan,
+  later: Situation,
+  rest: Plan,
+  id: RiderId,
+  halves: Int,
+) {
+  require is_a_lap_on(now, plan, later, rest) and 0 <= halves <= rest.rotation.halves.size
+  require later.reserves[id] == modeled_reserve(now, plan, id, 2)
+  claim modeled_reserve(later, rest, id, halves) == modeled_reserve(now, plan, id, halves + 2)
+
+  if halves > 0 {
+    forecast_carries_on(now, plan, later, rest, id, halves - 1)
+    prove excess_at(later, rest, halves - 1, id) == excess_at(now, plan, halves + 1, id)
+  }
+}
+
 // The least that any rider who begins the plan has left at any point of it.
 pub fn margin(now: Situation, plan: Plan) -> Int {
   require not plan.pace.is_empty()

@@ -263,6 +263,15 @@ pub fn Race.set_turns(edit self, turns: [NamedTurn]) {
 }
 
 pub fn Race.adopt_suggestion(edit self) {
+  claim succeeds == (old self).can_plan()
+
+  // **Suggestions.** At the same pace, the tightest reserve is no tighter.
+  claim if succeeds {
+    @plan.pace == old @plan.pace
+      and @situation() == old @situation()
+      and forecast.margin(@situation(), @plan) >= forecast.margin(old @situation(), old @plan)
+  }
+
   @check_can_plan()
   suggested = suggest.better_turns(@situation(), @plan)
   if suggested != @plan { @withdraw_approval() }
@@ -270,6 +279,11 @@ pub fn Race.adopt_suggestion(edit self) {
 }
 
 pub fn Race.ease(edit self) {
+  claim succeeds == (old self).can_plan()
+  claim if succeeds {
+    @plan.rotation == old @plan.rotation and forecast.nobody_runs_out(@situation(), @plan)
+  }
+
   @check_can_plan()
   eased = suggest.eased(@situation(), @plan)
   if eased != @plan { @withdraw_approval() }
@@ -418,6 +432,14 @@ pub fn Race.record_lap(edit self, number: Int, milliseconds: Int, turns: [NamedT
     }
   }
 
+  // **The harm.** A team that rides a lap just as it was approved isn't then told that it can't
+  // finish, by a slip in carrying the reserves over or by the revised turns.
+  claim if succeeds and turns.is_empty() and milliseconds == (old @plan.pace)[0] {
+    if forecast.nobody_runs_out(old @situation(), old @plan) {
+      forecast.nobody_runs_out(@situation(), @plan)
+    }
+  }
+
   @check_riding()
   if number != @ridden.size + 1 { fail Refusal(:lap, "the next lap is {@ridden.size + 1}") }
   time = @track.checked_lap_time(milliseconds)
@@ -437,6 +459,9 @@ pub fn Race.record_lap(edit self, number: Int, milliseconds: Int, turns: [NamedT
 
   prove every id in after.order { not @drops.any(lost => lost.rider == id) }
   prove after.order.filter(id => not @drops.any(lost => lost.rider == id)) == after.order
+  spec was = @plan
+  spec before = @situation()
+  spec as_ridden = Plan { pace: [time], rotation: led }
   reserves = forecast.reserves(@situation(), Plan { pace: [time], rotation: led })
   rest = Plan {
     pace: copy @plan.pace[1..],
@@ -446,6 +471,14 @@ pub fn Race.record_lap(edit self, number: Int, milliseconds: Int, turns: [NamedT
   @ridden.push(Lap { time, rotation: led, reserves: [reserves[0], reserves[1]] })
   @plan = rest
   if @plan.pace.is_empty() { @stage = :finished }
+  spec later = @situation()
+  prove if turns.is_empty() and time == was.pace[0] and forecast.nobody_runs_out(before, was) {
+    forecast.nobody_runs_out(later, @plan)
+  } by {
+    prove rotation.carries_on(as_ridden.rotation.last_line(), was.rotation.halves[2..])
+    forecast.holds_a_lap_on(before, was, as_ridden, later, @plan)
+  }
+
   @plan = suggest.better_turns(@situation(), @plan)
 }
 

@@ -1,5 +1,6 @@
 // Improves on the plan that the coach has, by its turns or by its pace.
 import ./forecast { Plan, Situation }
+import ./line
 import ./search
 import ./track { LapTime }
 
@@ -17,6 +18,9 @@ pub fn better_turns(now: Situation, plan: Plan) -> Plan {
   // **Suggestions.** The tightest reserve is never tighter than it was.
   claim if not plan.pace.is_empty() { forecast.margin(now, result) >= forecast.margin(now, plan) }
 
+  // **The harm.** Taking a suggestion never makes someone run out in a plan that held.
+  claim if forecast.nobody_runs_out(now, plan) { forecast.nobody_runs_out(now, result) }
+
   if plan.pace.is_empty() { return plan }
   var best = copy plan
   for width in round_widths {
@@ -28,7 +32,29 @@ pub fn better_turns(now: Situation, plan: Plan) -> Plan {
     if score(now, found) > score(now, best) { best = found }
   }
 
+  proof no_tighter_still_holds(now, plan, best)
   best
+}
+
+proof fn no_tighter_still_holds(now: Situation, plan: Plan, other: Plan) {
+  require not plan.pace.is_empty() and other.pace == plan.pace
+  require other.rotation.start == plan.rotation.start
+  claim if forecast.nobody_runs_out(now, plan)
+      and forecast.margin(now, other) >= forecast.margin(now, plan) {
+    forecast.nobody_runs_out(now, other)
+  }
+
+  prove every halves in 1..=plan.rotation.halves.size {
+    every id in 0..line.team_size {
+      if not plan.rotation.start.order.has(id) {
+        forecast.modeled_reserve(now, other, id, halves)
+          == forecast.modeled_reserve(now, plan, id, halves)
+      }
+    }
+  } by {
+    forecast.nothing_is_asked_of(now, plan, id, halves)
+    forecast.nothing_is_asked_of(now, other, id, halves)
+  }
 }
 
 fn score(now: Situation, plan: Plan) -> (Int, List<Int>) {
@@ -40,6 +66,7 @@ fn score(now: Situation, plan: Plan) -> (Int, List<Int>) {
 pub fn eased(now: Situation, plan: Plan) -> Plan {
   claim forecast.nobody_runs_out(now, result)
   claim result.rotation == plan.rotation and result.pace.size == plan.pace.size
+  claim if forecast.nobody_runs_out(now, plan) { result == plan }
 
   slowest = now.track.lap_time(10)
   var slower = copy plan
