@@ -84,10 +84,19 @@ pub type Race {
     }
   }
 
+  // Only APPROVE gives one, and a trial can't begin without it.
+  claim every method except [approve] {
+    if old @stage is :drafting { @stage is :drafting }
+  }
+
   // **History.** Nothing changes a lap that has been ridden, a drop, or who the riders of a trial
   // are.
   claim every method {
     @ridden.size >= old @ridden.size and @ridden[..old @ridden.size] == old @ridden
+  }
+  claim every method { @track == old @track }
+  claim every method {
+    if old @has_started() { @starting_plan == old @starting_plan }
   }
   claim every method { (old @drops).is_prefix_of(@drops) }
   claim every method {
@@ -137,6 +146,9 @@ pub fn Race.new(track: Track) -> Race {
 
 // A new draft with the same team, and the plan as it was before any trial.
 pub fn Race.fresh_copy(self) -> Race {
+  claim result.stage is :drafting and result.track == @track and result.riders == @riders
+  claim result.plan == (@starting_plan else @plan)
+
   Race { track: @track, riders: @riders, plan: @starting_plan else @plan }
 }
 
@@ -207,6 +219,17 @@ pub fn Race.rider_id(self, name: Name) -> RiderId {
 
 // Adds a rider at the back, or replaces the figures of the one who has that name.
 pub fn Race.enter_rider(edit self, take rider: Rider) {
+  spec place = (old @riders).find_where(each => each.name == old rider.name)
+  claim succeeds == (not old @has_started() and (place is not none or old @riders.size < 4))
+  claim if succeeds {
+    @riders
+      == if place is some(id) {
+        (old @riders).with_item_at(id, old rider)
+      } else {
+        old @riders + [old rider]
+      }
+  }
+
   @check_not_started()
   if @riders.find_where(each => each.name == rider.name) is some(id) {
     @riders[id] = rider
@@ -222,6 +245,9 @@ pub fn Race.enter_rider(edit self, take rider: Rider) {
 }
 
 pub fn Race.remove_rider(edit self, name: Name) {
+  claim succeeds == (not old @has_started() and (old @riders).any(rider => rider.name == name))
+  claim if succeeds { @riders == (old @riders).filter(rider => rider.name != name) }
+
   @check_not_started()
   id = @rider_id(name)
   @withdraw_approval()
@@ -229,6 +255,11 @@ pub fn Race.remove_rider(edit self, name: Name) {
 }
 
 pub fn Race.set_order(edit self, names: [Name; team_size]) {
+  claim if succeeds {
+    @riders.map(rider => rider.name) == names[..]
+      and every rider in @riders { (old @riders).has(rider) }
+  }
+
   @check_not_started()
   if Set.of(names).size != team_size { fail Refusal(:usage, "name each rider once") }
   var ordered = List<Rider>()
@@ -241,6 +272,14 @@ pub fn Race.set_order(edit self, names: [Name; team_size]) {
 
 // Sets a speed for each lap that's left. The last one given holds to the finish.
 pub fn Race.set_pace(edit self, speeds: [Speed]) {
+  claim succeeds == (not old @is_over() and 1 <= speeds.size <= old @plan.pace.size)
+  claim @plan.rotation == old @plan.rotation
+  claim if succeeds {
+    every lap, time in @plan.pace {
+      time == @track.lap_time(speeds.get(lap) else speeds[speeds.size - 1])
+    }
+  }
+
   @check_not_over()
   laps = @plan.pace.size
   if not 1 <= speeds.size <= laps { fail Refusal(:distance, "give 1 to {laps} speeds") }
@@ -388,6 +427,11 @@ pub fn Race.is_approved(self) -> Bool {
 
 pub fn Race.start(edit self) {
   claim succeeds == (not old @has_started() and old @is_approved())
+
+  // The trial begins with the plan that was approved.
+  claim if succeeds {
+    @stage is :riding and @is_approved() and @plan == old @plan and @starting_plan == @plan
+  }
 
   @check_not_started()
   if not @is_approved() { fail Refusal(:stage, "APPROVE a plan first") }
