@@ -17,6 +17,8 @@ pub fn answer(name: Name, race: Race, query: Query) -> Text {
 
 // Returns the changed race, so a command that's refused partway changes nothing.
 pub fn apply(take race: Race, command: Command) -> Race {
+  claim if succeeds { result.carries_on_from(old race) }
+
   match command {
     :enter_rider(rider) => race.enter_rider(rider)
     :remove_rider(name) => race.remove_rider(name)

@@ -152,6 +152,13 @@ pub fn Race.fresh_copy(self) -> Race {
   Race { track: @track, riders: @riders, plan: @starting_plan else @plan }
 }
 
+// Whether this race keeps all that had happened in an earlier version of it.
+pub fn Race.carries_on_from(self, earlier: Race) -> Bool {
+  @ridden.first_items(earlier.ridden.size) == earlier.ridden
+    and @drops.first_items(earlier.drops.size) == earlier.drops
+    and (not earlier.has_started() or (@has_started() and @riders == earlier.riders))
+}
+
 pub fn Race.has_team(self) -> Bool { @riders.size == team_size }
 
 pub fn Race.check_team(self) {

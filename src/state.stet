@@ -18,7 +18,7 @@ pub State is saved_state.Stored {
   // one.
   fn rules(before: State, after: State, edit tx: saved_state.Tx) {
     is_kept = after.races.all_changes(before.races, (_, was, now) => keeps_history(was, now))
-    tx.guard_rule("a lap that was ridden, or a drop, is never changed", is_kept)
+    tx.guard_rule("a trial's team, laps and drops are never changed", is_kept)
   }
 }
 
@@ -26,8 +26,7 @@ pub State is saved_state.Stored {
 fn keeps_history(before: Race?, after: Race?) -> Bool {
   was = before else return true
   now = after else return true
-  now.ridden.first_items(was.ridden.size) == was.ridden
-    and now.drops.first_items(was.drops.size) == was.drops
+  now.carries_on_from(was)
 }
 
 pub fn State.race(self, name: Name) -> Race {

@@ -29,3 +29,21 @@ test "a trial's history can grow, but can't be saved over" {
     and not is_allowed(fast, trial())
     and not is_allowed(short, trial())
 }
+
+test "the store takes 10,000 races, and has room again after a deletion" {
+  race = Race(Track { metres: 250, laps: 1 })
+  var state = State {}
+  for number in 0..10_000 { state.add("r{number}", race) }
+  expect state.add("late", race) fails Refusal { kind: :full, .. }
+  state.remove("r0")
+  expect state.add("late", race) succeeds
+}
+
+test "a trial can't be saved over by a draft, or by another team's trial" {
+  var reordered = trial().fresh_copy()
+  reordered.set_order(["bo", "ann", "cy", "di"])
+  expect is_allowed(trial().fresh_copy(), reordered)
+  reordered.approve()
+  reordered.start()
+  expect not is_allowed(trial(), trial().fresh_copy()) and not is_allowed(trial(), reordered)
+}
