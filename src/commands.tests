@@ -1,5 +1,5 @@
 // Plays whole trials, and checks the rules on the text that a coach reads, with a model of the line
-// that's only a list of names.
+// that's only a list of names, and one of the reserves in floating point.
 import ./rider { Rider }
 import ./track { Track }
 
@@ -7,9 +7,13 @@ type Who = ann | bo | cy | di
 type Hundredths = Int where 1_250 <= it <= 2_200
 type Kmh = Int where 50 <= it <= 75
 
+type Move = stay | swing | out
+
 type Step =
   | planned_lap(Hundredths)
   | led_lap(Hundredths, first: Who, second: Who, pulls_out: Bool)
+  | moved_lap(Hundredths, [Move; 2])
+  | turns([Move; 2 * laps])
   | drop(Who)
   | pace(Kmh)
   | ease
@@ -39,32 +43,136 @@ fn words_after(reply: Str, word: Str) -> List<List<Text>> {
   )
 }
 
-type Model { order: List<Text> = ["ann", "bo", "cy", "di"], has_led: Bool = false, laps: F64 = 0.0 }
+// A half lap, as it looks from the side of the track.
+type Seen { order: List<Text>, gave_way: Text? }
 
-// Follows these turns, and fails the test if one goes to the wrong rider.
-fn Model.follow(edit self, turns: [Text]) {
+type Model {
+  order: List<Text> = ["ann", "bo", "cy", "di"],
+  has_led: Bool = false,
+  halves: List<Seen> = [],
+}
+
+// The model after these turns, or none if one goes to the wrong rider or leaves too few.
+fn Model.after(take self, turns: [Text]) -> Model? {
+  var gave_way: Text? = none
   for index, word in turns {
     (name, length) = word.cut(':')
     is_out = word == "out"
     keeps_lead = name == @order[0] and (index == 0 or turns[index - 1] == "out")
     if not keeps_lead {
-      expect @has_led
+      if not @has_led { return none }
       leader = @order.remove(0)
+      gave_way = leader
       if not is_out { @order.push(leader) }
     }
 
-    expect @order.size >= 3
+    if @order.size < 3 { return none }
     @has_led = not is_out
     if is_out { continue }
-    expect name == @order[0]
-    @laps += length?.to_float() else panic("a turn has a length")
+    if name != @order[0] { return none }
+    for _ in 0..(2.0 * number(length else "")).to_int_clamped(0, 100) {
+      @halves.push(Seen { order: @order, gave_way: gave_way.take() })
+    }
+  }
+
+  self
+}
+
+fn number(word: Str) -> F64 { word.to_float() else panic("{word} isn't a number") }
+
+fn rider(who: Who) -> Rider {
+  Rider {
+    name: who.name,
+    power: 380 + 10 * Int(who),
+    reserve: 16_000 + 500 * Int(who),
+    mass: 91 - 4 * Int(who),
+    drag_area: 1_900 + 100 * Int(who),
   }
 }
 
-fn request_for(step: Step, lap: Int) -> Text {
+// README.md's model in floating point: a rider's reserve in joules after each half lap, given each
+// lap's time in seconds. The first `ridden` laps have happened.
+fn Model.reserves(self, who: Who, times: [F64], ridden: Int) -> List<F64> {
+  figures = rider(who)
+  full = F64(figures.reserve)
+  mass = F64(figures.mass)
+  var left = full, reserves = List<F64>()
+  for at, half in @halves {
+    lap = at / 2
+    if at % 2 == 0 and lap <= ridden { left = max(left, 0.0) }
+    if half.order.find(who.name) is some(place) {
+      seconds = times[lap] / 2.0
+      metres = if half.gave_way is none { 125.0 } else { 127.0 }
+      share = if half.gave_way == who.name { 0.75 } else { [1.0, 0.64, 0.52, 0.52][place] }
+      air = share * 0.5 * 1.2 * F64(figures.drag_area) / 10_000.0 * (metres / seconds).powi(2)
+      speed_before = if lap == 0 { 0.0 } else { 250.0 / times[lap - 1] }
+      kinetic = 0.5 * mass * ((250.0 / times[lap]).powi(2) - speed_before.powi(2))
+      work = max((air + 0.025 * mass) * metres + kinetic / 2.0, 0.0)
+      spare = F64(figures.power) * seconds - work
+      left += if spare < 0.0 { spare } else { spare * min((full - left) / full, 1.0) }
+    }
+
+    reserves.push(left)
+  }
+
+  reserves
+}
+
+// The chart rounds down to 10 J, and the pace that it's checked by is shown to 0.01 km/h.
+const chart_tolerance = 30.0
+
+fn expect_chart(edit race: Race, model: Model, times: [F64], ridden: Int) {
+  rows = words_after(send(edit race, "CHART r") else "", "chart")[1..]
+  expect rows.map(row => row[2]) == model.halves.map(half => half.order[0])
+  for who in Who.all {
+    for at, joules in model.reserves(who, times, ridden) {
+      cell = rows[at][3 + Int(who)]
+      expect (cell != "-") == model.halves[at].order.has(who.name)
+      if cell != "-" {
+        expect (1_000.0 * number(cell) - joules).abs() <= chart_tolerance
+      }
+    }
+  }
+}
+
+// The turns that a step types, whether or not the rules allow them.
+fn typed_turns(step: Step, model: Model) -> List<Text> {
   match step {
-    :planned_lap(time) => "LAP r {lap} {F64(time) / 100.0}"
-    :led_lap(time, first, second, pulls_out) => "LAP r {lap} {F64(time) / 100.0} {first.name}:0.5 {if pulls_out { "out" } else { "" }} {second.name}:0.5"
+    :led_lap(_, first, second, pulls_out) => {
+      var words: List<Text> = ["{first.name}:0.5", "{second.name}:0.5"]
+      if pulls_out { words.insert(1, "out") }
+      words
+    }
+    :moved_lap(_, moves) => spell(model.order, moves)
+    :turns(moves) => spell(model.order, moves[model.halves.size..])
+    :planned_lap(_) | :drop(_) | :pace(_) | :ease | :adopt => []
+  }
+}
+
+fn spell(take order: List<Text>, moves: [Move]) -> List<Text> {
+  var words = List<Text>(), length = 0.0
+  for move in moves {
+    match move {
+      :stay => if length > 0.0 { _ = words.pop() }
+      :out if order.size > 2 => {
+        _ = order.remove(0)
+        words.push("out")
+      }
+      :swing | :out => order = order[1..] + order[..1]
+    }
+
+    length = if move is :stay { length + 0.5 } else { 0.5 }
+    words.push("{order[0]}:{length}")
+  }
+
+  words
+}
+
+fn request_for(step: Step, lap: Int, turns: [Text]) -> Text {
+  match step {
+    :planned_lap(time) | :led_lap(time, ..) | :moved_lap(time, _) =>
+      "LAP r {lap} {F64(time) / 100.0} {turns.join(" ")}"
+    :turns(_) => "TURNS r {turns.join(" ")}"
     :drop(who) => "DROP r {who.name}"
     :pace(speed) => "PACE r {speed}"
     :ease => "EASE r"
@@ -80,26 +188,31 @@ fn leaders(edit race: Race) -> List<Text> {
 test "whatever happens in a trial, what the coach reads keeps the rules" (steps: List<Step>) {
   var race = Race(Track { metres: 250 * laps, laps })
   var model = Model {}
-  var history = List<List<Text>>()
-  for who in Who.all {
-    race.enter_rider(Rider { name: who.name, power: 380 + 10 * Int(who), reserve: 16_000 })
-  }
-
+  var history = List<List<Text>>(), times = List<F64>()
+  for who in Who.all { race.enter_rider(rider(who)) }
   for line in ["PACE r 43 60", "APPROVE r", "START r"] { expect send(edit race, line) is not none }
 
   for step in steps {
     planned = leaders(edit race)
-    if send(edit race, request_for(step, history.size + 1)) is none {
-      expect step is :led_lap(..) or (step is :drop(who) and not model.order.has(who.name))
-      continue
+    typed = typed_turns(step, model)
+    is_valid = if step is :drop(who) {
+      model.order.has(who.name)
+    } else {
+      model.after(typed) is not none
     }
+
+    expect (send(edit race, request_for(step, history.size + 1, typed)) is not none) == is_valid
+    if not is_valid { continue }
 
     shown = send(edit race, "SHOW r") else panic("SHOW is always answered")
     ridden = words_after(shown, "lap")
     expect ridden.first_items(history.size) == history
     match step {
-      :planned_lap(_) | :led_lap(..) => {
-        model.follow(ridden[history.size][2..])
+      :planned_lap(time) | :led_lap(time, ..) | :moved_lap(time, _) => {
+        led = ridden[history.size][2..]
+        model = model.after(led) else panic("the lap is out of order")
+        expect typed.is_empty() or led == typed
+        times.push(F64(time) / 100.0)
         history = ridden
         if step is :planned_lap(_) {
           expect leaders(edit race)[..2 * history.size] == planned[..2 * history.size]
@@ -109,17 +222,22 @@ test "whatever happens in a trial, what the coach reads keeps the rules" (steps:
         if model.order[0] == who.name { model.has_led = false }
         model.order.retain(name => name != who.name)
       }
+      :turns(_) => expect ridden == history and words_after(shown, "turns") == [typed]
       :pace(_) | :ease | :adopt => expect ridden == history
     }
 
     status = words_after(shown, "status")[0][0]
     expect (status == "abandoned,") == (model.order.size < 3)
     expect (status == "finished") == (history.size == laps)
-    if race.is_over() { return }
+    if race.is_over() {
+      expect_chart(edit race, model, times, history.size)
+      return
+    }
 
-    var to_finish = copy model
-    to_finish.follow(words_after(shown, "turns")[0])
-    expect to_finish.laps == F64(laps)
+    to_finish = model.after(words_after(shown, "turns")[0]) else panic("the turns are out of order")
+    expect to_finish.halves.size == 2 * laps
+    pace = words_after(shown, "pace")[0].map(speed => 900.0 / number(speed))
+    expect_chart(edit race, to_finish, times + pace, history.size)
     expect words_after(shown, "finish")[0].last() == to_finish.order[2]
 
     ahead = words_after(send(edit race, "CHART r") else "", "chart")[1 + 2 * history.size..]
