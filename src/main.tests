@@ -57,6 +57,14 @@ test "a line that's too long closes the connection" {
   })
 }
 
+test "a connection is closed after four hours of silence, and not before" {
+  with_server(() => {
+    expect ask("LIST") == "OK"
+    expect not write_bytes("coach", "", 239m).is_closed()
+    expect write_bytes("coach", "", 2m).is_closed()
+  })
+}
+
 // Sends each request, which has to be accepted.
 fn run(requests: [Str]) {
   for request in requests { expect ask(request).lines().last() == "OK" }
@@ -407,6 +415,37 @@ test "when the leader drops, the next rider has to take a turn" {
   with_trial(() => {
     run(["LAP final 1 21", "DROP final ann"])
     expect ask("TURNS final cy:3") == "ERR rotation turn 1 belongs to bo"
+  })
+}
+
+// Runs the requests, which name the race as #, on a new trial of the same plan. Returns the trial's
+// chart, which has every leader and reserve.
+fn chart_after(race: Str, requests: [Str]) -> Text {
+  run(["CLONE final {race}", "APPROVE {race}", "START {race}"])
+  for request in requests { run([request.replace("#", race)]) }
+  ask("CHART {race}")
+}
+
+test "a lap and a drop that are sent at once both count, in one order or the other" {
+  with_trial(() => {
+    lap_first = chart_after("a", ["LAP # 1 21", "DROP # ann"])
+    drop_first = chart_after("b", ["DROP # ann", "LAP # 1 21"])
+    requests = ["LAP final 1 21", "DROP final ann"]
+    replies = simulate(only: [], () => tasks.map(requests, request => send(request, request)))
+    expect replies.all(reply => reply.ends_with("\nOK"))
+    expect [lap_first, drop_first].has(ask("CHART final"))
+  })
+}
+
+test "after a power failure, a trial goes on from the same reserves, speed and order" {
+  with_trial(() => {
+    unbroken = chart_after("a", ["LAP # 1 19.5", "DROP # ann", "LAP # 2 14"])
+    run(["LAP final 1 19.5", "DROP final ann"])
+    power_loss()
+    start([])
+    expect send("later", "LAP final 2 14 cy:1") == "ERR rotation turn 1 belongs to bo"
+    expect send("later", "LAP final 2 14").ends_with("\nOK")
+    expect send("later", "CHART final") == unbroken
   })
 }
 
