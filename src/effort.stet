@@ -91,11 +91,8 @@ proof fn further_is_harder(rider: Rider, short: Stretch, long: Stretch, shelter:
 
   slow = short.length * 2_000 / short.lap_time
   fast = long.length * 2_000 / long.lap_time
-  prove 0 <= slow <= fast
-  prove rider.drag_area * slow * slow <= rider.drag_area * fast * fast
   less = rider.drag_area * slow * slow * air_grams_per_cubic_metre / 20_000_000_000
   more = rider.drag_area * fast * fast * air_grams_per_cubic_metre / 20_000_000_000
-  prove 0 <= less <= more
   prove 0 <= less * shelter.percent / 100 <= more * shelter.percent / 100
   rolling = rider.mass * rolling_millinewtons_per_kilogram
   prove (less * shelter.percent / 100 + rolling) * short.length

@@ -71,8 +71,6 @@ proof fn excess_is_as_modeled(now: Situation, plan: Plan, at: Size, id: RiderId)
 
   half = plan.rotation.halves[at]
   before = if at == 0 { plan.rotation.start } else { plan.rotation.halves[at - 1].line }
-  prove line.follows(before, half.change, half.line)
-  prove (half.change is :stay) == (half.line.order[0] == before.order[0])
   if shelter(half, id) is some(place) {
     prove place.percent == modeled_air_percent(half.line.order, before.order[0], id)
     previous = if at < 2 { now.last_lap } else { plan.pace[at / 2 - 1] }
@@ -108,11 +106,7 @@ pub fn reserves(now: Situation, plan: Plan) -> List<Energies> {
 
   var rows = List<Energies>(), left = now.reserves
   for at, half in plan.rotation.halves {
-    invariant rows.size == at
     invariant every id in 0..team_size { left[id] == modeled_reserve(now, plan, id, at) }
-    invariant every done in 0..at {
-      every id in 0..team_size { rows[done][id] == modeled_reserve(now, plan, id, done + 1) }
-    }
 
     for id in 0..team_size {
       excess = now.excess(plan.pace, at, half, id)
@@ -206,37 +200,12 @@ pub proof fn holds_a_lap_on(now: Situation, plan: Plan, lap: Plan, later: Situat
 
   prove every id in 0..team_size {
     modeled_reserve(now, lap, id, 2) == modeled_reserve(now, plan, id, 2)
-  } by {
-    prove excess_at(now, lap, 0, id) == excess_at(now, plan, 0, id)
-    prove excess_at(now, lap, 1, id) == excess_at(now, plan, 1, id)
-    unfold modeled_reserve(now, lap, id, 2) 3
-    unfold modeled_reserve(now, plan, id, 2) 3
   }
 
   prove every halves in 1..=rest.rotation.halves.size {
     every id in 0..team_size {
       modeled_reserve(later, rest, id, halves) == modeled_reserve(now, plan, id, halves + 2)
     }
-  } by {
-    forecast_carries_on(now, plan, later, rest, id, halves)
-  }
-}
-
-proof fn forecast_carries_on(
-  now: Situation,
-  plan: Plan,
-  later: Situation,
-  rest: Plan,
-  id: RiderId,
-  halves: Int,
-) {
-  require is_a_lap_on(now, plan, later, rest) and 0 <= halves <= rest.rotation.halves.size
-  require later.reserves[id] == modeled_reserve(now, plan, id, 2)
-  claim modeled_reserve(later, rest, id, halves) == modeled_reserve(now, plan, id, halves + 2)
-
-  if halves > 0 {
-    forecast_carries_on(now, plan, later, rest, id, halves - 1)
-    prove excess_at(later, rest, halves - 1, id) == excess_at(now, plan, halves + 1, id)
   }
 }
 

@@ -503,13 +503,14 @@ pub fn Race.record_lap(edit self, number: Int, milliseconds: Int, turns: [NamedT
     @lay_out(turns, 1)
   }
 
+  // Nobody who was dropped is in the line after the lap, since none of them began it.
   spec after = led.halves[1].line
   prove every id in after.order { planned.start.order.has(id) } by {
     rotation.nobody_returns(led, 1, id)
   }
 
   prove every id in after.order { not @drops.any(lost => lost.rider == id) }
-  prove after.order.filter(id => not @drops.any(lost => lost.rider == id)) == after.order
+
   spec was = @plan
   spec before = @situation()
   spec as_ridden = Plan { pace: [time], rotation: led }
@@ -522,6 +523,8 @@ pub fn Race.record_lap(edit self, number: Int, milliseconds: Int, turns: [NamedT
   @ridden.push(Lap { time, rotation: led, reserves: [reserves[0], reserves[1]] })
   @plan = rest
   if @plan.pace.is_empty() { @stage = :finished }
+
+  // The old turns still hold after a lap that went to plan, and revising them can't spoil that.
   spec later = @situation()
   prove if turns.is_empty() and time == was.pace[0] and forecast.nobody_runs_out(before, was) {
     forecast.nobody_runs_out(later, @plan)

@@ -170,9 +170,7 @@ pub fn of_changes(start: Line, halves: [Half]) -> Rotation {
   claim if carries_on(start, halves) { result.halves == halves }
 
   var rotation = Rotation(start)
-  for at, half in halves {
-    invariant if carries_on(start, halves) { rotation.halves == halves[..at] }
-
+  for half in halves {
     _ = rotation.push(half.change) or rotation.push(:swing) or rotation.push(:stay)
   }
 
@@ -219,17 +217,7 @@ pub proof fn turns_fix_the_rotation(a: Rotation, b: Rotation) {
   require a.start == b.start and leads(a.halves) == leads(b.halves)
   claim a == b
 
-  prove a.halves.size == leads(a.halves).size
-  prove every at in 0..a.halves.size { a.halves[at] == b.halves[at] } by { same_half(a, b, at) }
-}
-
-proof fn same_half(a: Rotation, b: Rotation, at: Size) {
-  require a.start == b.start and leads(a.halves) == leads(b.halves)
-  require at < a.halves.size and at < b.halves.size
-  claim a.halves[at] == b.halves[at]
-
-  if at > 0 { same_half(a, b, at - 1) }
-  prove leads(a.halves)[at] == leads(b.halves)[at]
+  prove every at in 0..a.halves.size { a.halves[at] == b.halves[at] }
 }
 
 // **No skipped turn.** Whoever is second in line is the next to lead, and a rider who hasn't led

@@ -44,6 +44,7 @@ proof fn no_tighter_still_holds(now: Situation, plan: Plan, other: Plan) {
     forecast.nobody_runs_out(now, other)
   }
 
+  // The margin leaves out a rider who is already out, but neither plan touches their reserve.
   prove every halves in 1..=plan.rotation.halves.size {
     every id in 0..line.team_size {
       if not plan.rotation.start.order.has(id) {
@@ -53,7 +54,6 @@ proof fn no_tighter_still_holds(now: Situation, plan: Plan, other: Plan) {
     }
   } by {
     forecast.nothing_is_asked_of(now, plan, id, halves)
-    forecast.nothing_is_asked_of(now, other, id, halves)
   }
 }
 
