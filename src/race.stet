@@ -124,6 +124,11 @@ pub type Race {
     every id in @plan.rotation.start.order { (old @plan.rotation.start.order).has(id) }
   }
 
+  // Only DROP loses a rider unasked, or ends a trial early.
+  claim every method except [drop_rider] {
+    @drops == old @drops and (@stage is :abandoned) == (old @stage is :abandoned)
+  }
+
 pub Race is store.Row
 
 // The team is as the last lap left it, less whoever has been dropped. A rider whom a drop has
@@ -548,6 +553,12 @@ pub fn Race.drop_rider(edit self, name: Name) {
       and (@stage is :abandoned
         or @plan.rotation.start.order
           == (old @plan.rotation.start.order).filter(id => id != lost.rider))
+  }
+
+  claim if succeeds {
+    @drops.size == old @drops.size + 1
+      and @drops.last()?.laps == @ridden.size
+      and @plan.pace == old @plan.pace
   }
 
   // **No skipped turn.** If the leader is lost, the rider behind leads the next half lap.
