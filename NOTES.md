@@ -2,8 +2,8 @@
 
 ## Open questions
 - **What if a lap that was really ridden takes a modeled reserve below zero?** The lap is a fact, so
-  it's accepted. The rider counts as empty from there, the report says by how much they beat the
-  model, and approval judges only the laps that are left.
+  it's accepted. A rider who ends the lap below zero counts as empty from there, the report says by
+  how much they beat the model, and approval judges only the laps that are left.
 - **Which model of effort?** SPEC.md names none. README.md gives the one that was chosen, whose
   constants are typical figures for an indoor track and not measurements of any team.
 - **Who may use the console?** SPEC.md has no accounts, so there's no sign-in, and the server listens
