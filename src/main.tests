@@ -228,6 +228,15 @@ test "a plan is approved only if nobody runs out" {
   })
 }
 
+test "correcting a rider's power keeps their mass and drag area" {
+  with_team(() => {
+    run(["RIDER final ann 380 28 100 0.26", "PACE final 43 59", "TURNS final {even_turns}"])
+    expect lines_of(ask("RIDER final ann 379 28"), "runs-out") == ["ann by 2250 m"]
+    expect ask("APPROVE final") == "ERR reserve a rider would run out"
+    expect lines_of(ask("SHOW final"), "rider")[0] == "ann 379 W 28 kJ 100 kg 0.26 m2"
+  })
+}
+
 test "a change withdraws the approval, and a refused one doesn't" {
   with_team(() => {
     for change in [
