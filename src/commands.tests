@@ -1,5 +1,5 @@
-// Plays whole trials, and checks the rules on the text that a coach reads, with a model of the line
-// that's only a list of names, and one of the reserves in floating point.
+// Plays drafts and whole trials, and checks the rules on the text that a coach reads, with a model
+// of the line that's only a list of names, and one of the reserves in floating point.
 import ./rider { Rider }
 import ./track { Track }
 
@@ -244,5 +244,38 @@ test "whatever happens in a trial, what the coach reads keeps the rules" (steps:
     goes_negative = ahead.any(row => row.any(cell => cell.starts_with("-") and cell != "-"))
     expect (status == "approved,") == not goes_negative
     expect words_after(shown, "runs-out").is_empty() == not goes_negative
+  }
+}
+
+type Digit = Int where 1 <= it <= 9
+type FigureCount = Int where 2 <= it <= 4
+
+type TeamStep = enter(Who, given: FigureCount, digit: Digit) | remove(Who) | reverse_order
+
+test "each figure of a rider is the last that was typed, or the default if none was" (
+  steps: List<TeamStep>,
+) {
+  var race = Race(track.olympic)
+  var team = Map<Text, List<Text>>()
+  for step in steps {
+    match step {
+      :enter(who, given, digit) => {
+        typed: List<Text> = ["40{digit}", "2{digit}", "7{digit}", "0.3{digit}"]
+        expect send(edit race, "RIDER r {who.name} {typed[..given].join(" ")}") is not none
+        edit figures = team.get_or_insert(who.name, ["", "", "85", "0.2"])
+        for at in 0..given { figures[at] = typed[at] }
+      }
+      :remove(who) => {
+        _ = send(edit race, "REMOVE r {who.name}")
+        _ = team.swap_remove(who.name)
+      }
+      :reverse_order => _ = send(edit race, "ORDER r di cy bo ann")
+    }
+
+    shown = words_after(send(edit race, "SHOW r") else "", "rider")
+    expect shown.size == team.size
+    for words in shown {
+      expect team[words[0]] == [words[1], words[3], words[5], words[7]]
+    }
   }
 }
