@@ -20,7 +20,7 @@ pub fn apply(take race: Race, command: Command) -> Race {
   claim if succeeds { result.carries_on_from(old race) }
 
   match command {
-    :enter_rider(rider) => race.enter_rider(rider)
+    :enter_rider(entry) => race.enter_rider(entry)
     :remove_rider(name) => race.remove_rider(name)
     :set_order(names) => race.set_order(names)
     :set_pace(speeds) => race.set_pace(speeds)

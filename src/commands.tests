@@ -1,6 +1,7 @@
 // Plays drafts and whole trials, and checks the rules on the text that a coach reads, with a model
 // of the line that's only a list of names, and one of the reserves in floating point.
 import ./rider { Rider }
+import ./samples
 import ./track { Track }
 
 type Who = ann | bo | cy | di
@@ -189,7 +190,7 @@ test "whatever happens in a trial, what the coach reads keeps the rules" (steps:
   var race = Race(Track { metres: 250 * laps, laps })
   var model = Model {}
   var history = List<List<Text>>(), times = List<F64>()
-  for who in Who.all { race.enter_rider(rider(who)) }
+  for who in Who.all { race.enter_rider(samples.entry(rider(who))) }
   for line in ["PACE r 43 60", "APPROVE r", "START r"] { expect send(edit race, line) is not none }
 
   for step in steps {

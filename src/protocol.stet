@@ -2,7 +2,7 @@
 import ./name { Name }
 import ./race { NamedTurn }
 import ./refusal { Refusal }
-import ./rider { Joules, Kilograms, Rider, SquareCentimetres, Watts }
+import ./rider { Entry, Joules, Kilograms, SquareCentimetres, Watts }
 import ./rotation { HalfLaps }
 import ./track { KilometresPerHour, Laps, Metres, Speed, Track }
 
@@ -19,7 +19,7 @@ pub type Request =
 pub type Query = show | chart | suggest
 
 pub type Command =
-  | enter_rider(Rider)
+  | enter_rider(Entry)
   | remove_rider(Name)
   | set_order([Name; 4])
   | set_pace(List<Speed>)
@@ -88,7 +88,7 @@ pub fn parse(line: [u8]) -> Request {
 fn parse_command(verb: Verb, words: [Str]) -> Command {
   match (verb, words) {
     (:rider, [name, power, reserve, ..]) if words.size <= 5 =>
-      :enter_rider(parse_rider(name, power, reserve, words.get(3), words.get(4)))
+      :enter_rider(parse_entry(name, power, reserve, words.get(3), words.get(4)))
     (:remove, [name]) => :remove_rider(parse_name(name))
     (:order, [a, b, c, d]) =>
       :set_order([parse_name(a), parse_name(b), parse_name(c), parse_name(d)])
@@ -126,23 +126,23 @@ fn read_track(metres_word: Str, laps_word: Str) -> Track? {
   if fits { Track { metres, laps } } else { none }
 }
 
-fn parse_rider(name: Str, power: Str, reserve: Str, mass: Str?, drag_area: Str?) -> Rider {
-  var rider = Rider {
+fn parse_entry(name: Str, power: Str, reserve: Str, mass: Str?, drag_area: Str?) -> Entry {
+  var entry = Entry {
     name: parse_name(name),
     power: read_power(power) else fail Refusal(:usage, "power is 50 to 1000 whole watts"),
     reserve: read_reserve(reserve) else fail Refusal(:usage, "a reserve is 1 to 100 kJ"),
   }
 
   if mass is some(word) {
-    rider.mass =
+    entry.mass =
       read_mass(word) else fail Refusal(:usage, "mass is 30 to 200 whole kg, with the bike")
   }
 
   if drag_area is some(word) {
-    rider.drag_area = read_drag_area(word) else fail Refusal(:usage, "a drag area is 0.1 to 0.5 m2")
+    entry.drag_area = read_drag_area(word) else fail Refusal(:usage, "a drag area is 0.1 to 0.5 m2")
   }
 
-  rider
+  entry
 }
 
 fn read_power(word: Str) -> Watts? { Watts.of(try word.parse_digits(10)) }

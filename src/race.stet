@@ -5,7 +5,7 @@ import ./forecast { Energies, Plan, Situation }
 import ./line { Line, RiderId, team_size }
 import ./name { Name }
 import ./refusal { Refusal }
-import ./rider { Rider }
+import ./rider { Entry, Rider }
 import ./rotation { HalfLaps, Rotation, Turn }
 import ./suggest
 import ./track { LapTime, Speed, Track }
@@ -229,28 +229,41 @@ pub fn Race.rider_id(self, name: Name) -> RiderId {
 
 // ## The team
 
-// Adds a rider at the back, or replaces the figures of the one who has that name.
-pub fn Race.enter_rider(edit self, take rider: Rider) {
-  spec place = (old @riders).find_where(each => each.name == old rider.name)
+// Adds a rider at the back, or corrects the one who has that name.
+pub fn Race.enter_rider(edit self, entry: Entry) {
+  spec place = (old @riders).find_where(each => each.name == entry.name)
+  spec at = place else old @riders.size
   claim succeeds == (not old @has_started() and (place is not none or old @riders.size < 4))
   claim if succeeds {
     @riders
       == if place is some(id) {
-        (old @riders).with_item_at(id, old rider)
+        (old @riders).with_item_at(id, @riders[at])
       } else {
-        old @riders + [old rider]
+        old @riders + [@riders[at]]
       }
   }
 
+  // A figure that's left out stays as it was, and only a new rider gets the default.
+  claim if succeeds {
+    was = (old @riders).get(at)
+    @riders[at] == Rider {
+      name: entry.name,
+      power: entry.power,
+      reserve: entry.reserve,
+      mass: entry.mass else was?.mass else 85,
+      drag_area: entry.drag_area else was?.drag_area else 2_000,
+    }
+  }
+
   @check_not_started()
-  if @riders.find_where(each => each.name == rider.name) is some(id) {
-    @riders[id] = rider
+  if @riders.find_where(each => each.name == entry.name) is some(id) {
+    @riders[id] = @riders[id].corrected_by(entry)
   } else {
     if @riders.size == team_size {
       fail Refusal(:full, "the team has four riders, so REMOVE one first")
     }
 
-    @riders.push(rider)
+    @riders.push(entry.new_rider())
   }
 
   @withdraw_approval()

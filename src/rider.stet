@@ -13,3 +13,26 @@ pub data Rider {
   mass: Kilograms = 85,  // With the bike.
   drag_area: SquareCentimetres = 2_000,
 }
+
+// A rider's figures as the coach types them, which may leave the last two out.
+pub data Entry {
+  name: Name,
+  power: Watts,
+  reserve: Joules,
+  mass: Kilograms? = none,
+  drag_area: SquareCentimetres? = none,
+}
+
+pub fn Entry.new_rider(self) -> Rider {
+  Rider { name: @name, power: @power, reserve: @reserve }.corrected_by(self)
+}
+
+pub fn Rider.corrected_by(self, entry: Entry) -> Rider {
+  Rider {
+    name: @name,
+    power: entry.power,
+    reserve: entry.reserve,
+    mass: entry.mass else @mass,
+    drag_area: entry.drag_area else @drag_area,
+  }
+}

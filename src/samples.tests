@@ -1,7 +1,7 @@
 // A team and plans that several modules' tests share.
 import ./forecast { Plan, Situation }
 import ./line
-import ./rider { Rider }
+import ./rider { Entry, Rider }
 import ./rotation { Turn }
 import ./track { LapTime, Track }
 
@@ -11,6 +11,16 @@ pub const riders: [Rider; 4] = [
   Rider { name: "cy", power: 430, reserve: 22_000 },
   Rider { name: "di", power: 370, reserve: 20_000 },
 ]
+
+pub fn entry(of: Rider) -> Entry {
+  Entry {
+    name: of.name,
+    power: of.power,
+    reserve: of.reserve,
+    mass: of.mass,
+    drag_area: of.drag_area,
+  }
+}
 
 pub fn at_start(laps: track.Laps) -> Situation {
   Situation {

@@ -3,7 +3,7 @@ import ./track { Track }
 
 fn trial() -> Race {
   var race = Race(Track { metres: 750, laps: 3 })
-  for rider in samples.riders { race.enter_rider(rider) }
+  for rider in samples.riders { race.enter_rider(samples.entry(rider)) }
   race.approve()
   race.start()
   race
