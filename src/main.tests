@@ -490,6 +490,21 @@ test "a trial that no turns can save is eased until it holds" {
   })
 }
 
+test "the pace that's shown for an approved plan holds when it's typed back" {
+  with_team(() => {
+    run(["PACE final 43 62.13", "TURNS final {even_turns}", "EASE final"])
+    pace = lines_of(ask("APPROVE final"), "pace")[0]
+    expect lines_of(ask("PACE final {pace}"), "runs-out") == []
+  })
+}
+
+test "the fastest pace isn't shown as one that PACE refuses" {
+  with_server(() => {
+    run(["NEW final 4000 26", "PACE final 100"])
+    expect lines_of(ask("SHOW final"), "pace") == ["100{" 100".repeat(25)}"]
+  })
+}
+
 test "a clone of a trial is a draft of the plan that it began with" {
   with_trial(() => {
     run(["LAP final 1 22", "DROP final cy"])
