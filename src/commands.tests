@@ -280,3 +280,25 @@ test "each figure of a rider is the last that was typed, or the default if none 
     }
   }
 }
+
+test "the pace and turns that are shown, typed back, are the same plan" (
+  course: Track,
+  riders: [Rider; 4],
+  speeds: [track.Speed; 3],
+) {
+  var race = Race(course)
+  for who in Who.all {
+    race.enter_rider(samples.entry(Rider { ..riders[Int(who)], name: who.name }))
+  }
+
+  typed = speeds.first_items(course.laps).map(speed => speed.text()).join(" ")
+  for request in ["PACE r {typed}", "EASE r", "PACE r 100", "EASE r"] {
+    shown = send(edit race, request) else panic("a draft takes any pace")
+    var again = copy race
+    for word in ["pace", "turns"] {
+      expect send(edit again, "{word} r {words_after(shown, word)[0].join(" ")}") is not none
+    }
+
+    expect again.plan == race.plan
+  }
+}
