@@ -31,6 +31,8 @@
 - The team can't be changed once a trial starts, and a lap can't be undone. To mend a mistyped lap,
   CLONE the race and enter the laps again.
 - "overdrawn" adds up how far below zero a rider's modeled reserve went in the laps that were ridden.
+- A pace is in hundredths of a km/h, even after EASE, so typing back the pace and turns that are
+  shown gives the same plan.
 - Reserves are shown rounded down, so one that's below zero never looks like zero.
 - A race is 1 to 40 laps of 100 to 500 m, at 10 to 100 km/h. A rider has 50 to 1,000 W, 1 to 100 kJ,
   30 to 200 kg and 0.1 to 0.5 m². A name is up to 24 of a-z, 0-9, - and _.

@@ -293,7 +293,12 @@ test "the pace and turns that are shown, typed back, are the same plan" (
 
   typed = speeds.first_items(course.laps).map(speed => speed.text()).join(" ")
   for request in ["PACE r {typed}", "EASE r", "PACE r 100", "EASE r"] {
+    before = copy race.plan.pace
     shown = send(edit race, request) else panic("a draft takes any pace")
+    if request == "EASE r" {
+      for lap, time in race.plan.pace { expect time >= before[lap] }
+    }
+
     var again = copy race
     for word in ["pace", "turns"] {
       expect send(edit again, "{word} r {words_after(shown, word)[0].join(" ")}") is not none

@@ -90,7 +90,10 @@ test "over 4,000 m, a much wider search gains less than 250 J" {
 test "easing adds just enough to each lap" {
   now = samples.at_start(16)
   plan = eased(now, samples.plan(samples.pace(16, 14_000), [4; 8]))
-  expect forecast.holds(now, plan) and plan.pace[0] - 21_000 == plan.pace[15] - 14_000
+  expect forecast.holds(now, plan)
+
+  // Each lap has 990 ms more, to the nearest 0.01 km/h.
+  expect plan.pace == [now.track.lap_time(40.93)] + List.filled(15, now.track.lap_time(60.04))
   expect not forecast.holds(now, Plan { ..plan, pace: plan.pace.map(time => LapTime(time - 10)) })
   expect eased(now, plan) == plan
 }

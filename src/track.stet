@@ -37,9 +37,14 @@ pub fn Track.checked_lap_time(self, milliseconds: Int) -> LapTime? {
   if @lap_time(100) <= milliseconds <= @lap_time(10) { LapTime.of(milliseconds) } else { none }
 }
 
-pub fn Track.speed(self, lap_time: LapTime) -> KilometresPerHour {
-  KilometresPerHour.units((@metres * 720_000 / (@laps * lap_time) + 1) / 2)
+// The speed of a lap that's ridden at 10 to 100 km/h, to the nearest hundredth. The fastest lap can
+// come to 100.01, because its time was rounded.
+pub fn Track.speed(self, lap_time: LapTime) -> Speed {
+  Speed(KilometresPerHour.units(min((@metres * 720_000 / (@laps * lap_time) + 1) / 2, 10_000)))
 }
+
+// The time of a lap at the speed that a coach would be shown for this one.
+pub fn Track.as_shown(self, lap_time: LapTime) -> LapTime { @lap_time(@speed(lap_time)) }
 
 // How far the team has gone after this many half laps, in whole metres.
 pub fn Track.metres_after(self, halves: Int) -> Int { @metres * halves / (2 * @laps) }
