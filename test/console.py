@@ -27,12 +27,16 @@ class Coach:
         began = time.monotonic()
         self.stream.write(request + "\n")
         self.stream.flush()
+        reply = self.read_reply(request)
+        self.slowest = max(self.slowest, time.monotonic() - began)
+        return reply
+
+    def read_reply(self, request):
         reply = {}
         while (line := self.stream.readline()) != "OK\n":
             assert line and not line.startswith("ERR"), f"{request}: {line}"
             word, rest = line.rstrip("\n").split(" ", 1)
             reply.setdefault(word, []).append(rest)
-        self.slowest = max(self.slowest, time.monotonic() - began)
         return reply
 
     def draft(self, race, track, pace):
@@ -69,6 +73,18 @@ def plan_a_final(number):
     return turns
 
 
+def paste_several_requests():
+    """The first is confirmed while the searches behind it are still running."""
+    coach = Coach()
+    coach.draft("slow", "20000 40", "43 58")
+    requests = ["NEW first"] + ["SUGGEST slow"] * 5 + ["DELETE first"]
+    coach.ask("\n".join(requests))
+    assert "first" in Coach().ask("LIST")["race"], "a reply waited for the requests after it"
+    for request in requests[1:]:
+        coach.read_reply(request)
+    coach.ask("DELETE slow")
+
+
 def post_from_a_web_page():
     with socket.create_connection(("127.0.0.1", PORT), timeout=120) as page:
         try:
@@ -82,6 +98,7 @@ def post_from_a_web_page():
 server = start_server()
 try:
     ride_the_longest_race()
+    paste_several_requests()
     with ThreadPoolExecutor(40) as pool:
         assert len(set(pool.map(plan_a_final, range(40)))) == 1
 
