@@ -28,6 +28,7 @@ pub fn handle_connection(edit connection: listener.Connection) {
     if line.trim().is_empty() { continue }
     (reply, is_last) = reply_to(line)
     connection.send(reply)
+    connection.flush()  // Or it would wait behind any requests that have already arrived.
     if is_last { return }
   }
 }
