@@ -3,11 +3,23 @@
 ## Open questions
 - **What if a lap that was really ridden takes a modeled reserve below zero?** The lap is a fact, so
   it's accepted. A rider who ends the lap below zero counts as empty from there, the report says by
-  how much they beat the model, and approval judges only the laps that are left.
+  how much they beat the model, and approval judges only the laps that are left. So a trial can be
+  "approved" with all four riders overdrawn. The alternative is to withhold approval while an
+  overdrawn rider is in the line.
+- **Who led a lap that's entered with only a time?** It's saved as the latest revision planned it,
+  and that can't be undone. A team that keeps to the turns that the coach approved is then saved with
+  the wrong leaders, and even with a pull-out that never happened, after which one real DROP abandons
+  the trial. The alternatives are to ask for the turns of any lap that was revised, or to revise only
+  when the plan stops holding.
+- **Must a suggestion be the best turns?** SPEC.md says "improved", so the search is quick and may
+  miss them, which for an uneven team can cost the lowest reserve about 1 kJ. It can then say that a
+  rider runs out when other turns would hold. Take riders `a 302 24 95 0.18`, `b 432 27 82 0.25`,
+  `c 306 35 88 0.24` and `d 378 29 91 0.22`, at a pace of `43 59.54`. ADOPT is 0.25 kJ short, though
+  `a:0.5 b:2.5 c:3.5 out d:4.5 a:2.5 b:2.5` holds. A wider search would miss less, but slow each LAP.
 - **Which model of effort?** SPEC.md names none. README.md gives the one that was chosen, whose
   constants are typical figures for an indoor track and not measurements of any team.
 - **Who may use the console?** SPEC.md has no accounts, so there's no sign-in, and the server listens
-  on the loopback address alone.
+  on the loopback address alone. Any user of the machine can change a race, or DELETE one in mid-trial.
 
 ## Rules that must always hold
 1. An approved plan never takes a rider's modeled reserve below zero.
@@ -29,11 +41,12 @@
 - A rider who is lost during a lap is reported before that lap's time, and counts as out for all of it.
 - A drop that leaves two riders is accepted, and ends the trial with no time.
 - The team can't be changed once a trial starts, and a lap can't be undone. To mend a mistyped lap,
-  CLONE the race and enter the laps again.
+  CLONE the race, start it, and enter the laps again with the turns and drops that SHOW lists.
 - "overdrawn" adds up how far below zero a rider's modeled reserve went in the laps that were ridden.
 - A pace is in hundredths of a km/h, even after EASE, so typing back the pace and turns that are
   shown gives the same plan.
 - Reserves are shown rounded down, so one that's below zero never looks like zero.
 - A race is 1 to 40 laps of 100 to 500 m, at 10 to 100 km/h. A rider has 50 to 1,000 W, 1 to 100 kJ,
   30 to 200 kg and 0.1 to 0.5 m². A name is up to 24 of a-z, 0-9, - and _.
-- The server holds 10,000 races, and closes a connection that has been silent for four hours.
+- The server holds 10,000 races, and closes a connection that has been silent for four hours, or
+  for a minute in the middle of a line.
