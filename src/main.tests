@@ -480,6 +480,53 @@ test "losing a second rider ends the trial with no time" {
   })
 }
 
+// The first of 16 laps has been ridden on schedule, in turns of two laps each that hold. The
+// scenario is given that lap's reply.
+fn with_even_trial(scenario: fn(Str)) {
+  with_team(() => {
+    run(["PACE final 43 59", "TURNS final {even_turns}", "APPROVE final", "START final"])
+    scenario(ask("LAP final 1 20.93"))
+  })
+}
+
+fn ride_on_schedule(last_lap: Int) {
+  for lap in 2..=last_lap { run(["LAP final {lap} 15.254"]) }
+}
+
+test "a team that rides its approved turns is saved with them" {
+  with_even_trial(reply => {
+    expect lines_of(reply, "turns") == ["ann:1 bo:2 cy:2 di:2 ann:2 bo:2 cy:2 di:2"]
+    expect lines_of(reply, "lowest") == ["ann:11.48 bo:9.31 cy:12.26 di:3.47 kJ"]
+    ride_on_schedule(16)
+    shown = ask("SHOW final")
+    expect lines_of(shown, "lap").map(lap => lap.words().list()[2..].join(" "))
+      == List.filled_by(16, lap => "{["ann", "bo", "cy", "di"][lap / 2 % 4]}:1")
+    expect lines_of(shown, "finish") == ["4:09.740 with 4 riders, timed on bo"]
+  })
+}
+
+test "losing a rider who has no turn left keeps the turns, and the trial" {
+  with_even_trial(_ => {
+    ride_on_schedule(12)
+    reply = ask("DROP final ann")
+    expect lines_of(reply, "status") == ["approved, riding lap 13"]
+    expect lines_of(reply, "turns") == ["cy:2 di:2"]
+    expect lines_of(reply, "finish") == ["4:09.740 with 3 riders, timed on cy"]
+  })
+}
+
+test "a fast lap with an early changeover keeps the turns, though better ones are on offer" {
+  with_even_trial(_ => {
+    reply = ask("LAP final 2 14.5 bo:1")
+    expect lines_of(reply, "turns") == ["bo:2 cy:2 di:2 ann:2 bo:2 cy:2 di:2"]
+    expect lines_of(reply, "status") == ["approved, riding lap 3"]
+    suggestion = ask("SUGGEST final")
+    expect lines_of(suggestion, "turns") != lines_of(reply, "turns")
+    expect lines_of(suggestion, "gain")[0].ends_with(" kJ in the lowest reserve")
+    expect lines_of(ask("ADOPT final"), "turns") == lines_of(suggestion, "turns")
+  })
+}
+
 test "a trial that no turns can save is eased until it holds" {
   with_trial(() => {
     run(["PACE final 80"])
