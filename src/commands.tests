@@ -47,6 +47,19 @@ fn words_after(reply: Str, word: Str) -> List<List<Text>> {
 // A half lap, as it looks from the side of the track.
 type Seen { order: List<Text>, gave_way: Text? }
 
+fn Seen.follows_pull_out(self) -> Bool { @gave_way is some(name) and not @order.has(name) }
+
+// These half laps as the words of a TURNS request.
+fn turns_for(halves: [Seen]) -> List<Text> {
+  var words = List<Text>()
+  for turn in halves.chunks_by(half => half.order[0][..]) {
+    if turn[0].follows_pull_out() { words.push("out") }
+    words.push("{turn[0].order[0]}:{F64(turn.size) / 2.0}")
+  }
+
+  words
+}
+
 type Model {
   order: List<Text> = ["ann", "bo", "cy", "di"],
   has_led: Bool = false,
@@ -186,6 +199,18 @@ fn leaders(edit race: Race) -> List<Text> {
   words_after(send(edit race, "CHART r") else "", "chart")[1..].map(row => row[2])
 }
 
+// Whether TURNS would take these turns, and nobody would run out.
+fn would_hold(take race: Race, turns: [Text]) -> Bool {
+  reply = send(edit race, "TURNS r {turns.join(" ")}") else return false
+  words_after(reply, "runs-out").is_empty()
+}
+
+// The model at the finish, if the team rides the turns that are planned.
+fn Model.to_finish(self, edit race: Race) -> Model {
+  turns = words_after(send(edit race, "SHOW r") else "", "turns")[0]
+  @after(turns) else panic("the turns are out of order")
+}
+
 test "whatever happens in a trial, what the coach reads keeps the rules" (steps: List<Step>) {
   var race = Race(Track { metres: 250 * laps, laps })
   var model = Model {}
@@ -195,6 +220,7 @@ test "whatever happens in a trial, what the coach reads keeps the rules" (steps:
 
   for step in steps {
     planned = leaders(edit race)
+    planned_halves = model.to_finish(edit race).halves
     typed = typed_turns(step, model)
     is_valid = if step is :drop(who) {
       model.order.has(who.name)
@@ -235,8 +261,13 @@ test "whatever happens in a trial, what the coach reads keeps the rules" (steps:
       return
     }
 
-    to_finish = model.after(words_after(shown, "turns")[0]) else panic("the turns are out of order")
+    to_finish = model.to_finish(edit race)
     expect to_finish.halves.size == 2 * laps
+    if step is :planned_lap(_) | :led_lap(..) | :moved_lap(..) | :drop(_) {
+      left = turns_for(planned_halves[model.halves.size..])
+      if would_hold(race, left) { expect words_after(shown, "turns") == [left] }
+    }
+
     pace = words_after(shown, "pace")[0].map(speed => 900.0 / number(speed))
     expect_chart(edit race, to_finish, times + pace, history.size)
     expect words_after(shown, "finish")[0].last() == to_finish.order[2]

@@ -6,7 +6,7 @@ import ./line { Line, RiderId, team_size }
 import ./name { Name }
 import ./refusal { Refusal }
 import ./rider { Entry, Rider }
-import ./rotation { HalfLaps, Rotation, Turn }
+import ./rotation { Half, HalfLaps, Rotation, Turn }
 import ./suggest
 import ./track { LapTime, Speed, Track }
 
@@ -469,6 +469,19 @@ fn Race.check_riding(self) {
   if not @has_started() { fail Refusal(:stage, "START the trial first") }
 }
 
+// **The coach's turns.** If there's any way to ride these leaders and pull-outs from where the team
+// is now, and nobody would run out, then that's the plan.
+spec fn Race.keeps_if_they_hold(self, planned: [Half]) -> Bool {
+  every same: Plan {
+    if same.pace == @plan.pace
+        and same.rotation.start == @plan.rotation.start
+        and rotation.leads(same.rotation.halves) == rotation.leads(planned)
+        and forecast.nobody_runs_out(@situation(), same) {
+      @plan == same
+    }
+  }
+}
+
 // Fixes the next lap, and revises the turns after it. Without `turns`, it was led as planned.
 pub fn Race.record_lap(edit self, number: Int, milliseconds: Int, turns: [NamedTurn]) {
   // A lap that could have been ridden is never refused, whatever it did to the reserves.
@@ -500,6 +513,8 @@ pub fn Race.record_lap(edit self, number: Int, milliseconds: Int, turns: [NamedT
       is_led_as(led, @riders, turns)
     }
   }
+
+  claim if succeeds { @keeps_if_they_hold((old @plan.rotation.halves)[2..]) }
 
   // **The harm.** A team that rides a lap just as it was approved isn't then told that it can't
   // finish, by a slip in carrying the reserves over or by the revised turns.
@@ -573,6 +588,8 @@ pub fn Race.drop_rider(edit self, name: Name) {
       and @drops.last()?.laps == @ridden.size
       and @plan.pace == old @plan.pace
   }
+
+  claim if succeeds and @stage is :riding { @keeps_if_they_hold(old @plan.rotation.halves) }
 
   // **No skipped turn.** If the leader is lost, the rider behind leads the next half lap.
   claim if succeeds and @stage is :riding {
