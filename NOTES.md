@@ -1,25 +1,11 @@
 # Notes
 
 ## Open questions
-- **What if a lap that was really ridden takes a modeled reserve below zero?** The lap is a fact, so
-  it's accepted. A rider who ends the lap below zero counts as empty from there, the report says by
-  how much they beat the model, and approval judges only the laps that are left. So a trial can be
-  "approved" with all four riders overdrawn. The alternative is to withhold approval while an
-  overdrawn rider is in the line.
-- **Who led a lap that's entered with only a time?** It's saved as the latest revision planned it,
-  and that can't be undone. A team that keeps to the turns that the coach approved is then saved with
-  the wrong leaders, and even with a pull-out that never happened, after which one real DROP abandons
-  the trial. The alternatives are to ask for the turns of any lap that was revised, or to revise only
-  when the plan stops holding.
 - **Must a suggestion be the best turns?** SPEC.md says "improved", so the search is quick and may
   miss them, which for an uneven team can cost the lowest reserve about 1 kJ. It can then say that a
   rider runs out when other turns would hold. Take riders `a 302 24 95 0.18`, `b 432 27 82 0.25`,
   `c 306 35 88 0.24` and `d 378 29 91 0.22`, at a pace of `43 59.54`. ADOPT is 0.25 kJ short, though
   `a:0.5 b:2.5 c:3.5 out d:4.5 a:2.5 b:2.5` holds. A wider search would miss less, but slow each LAP.
-- **Which model of effort?** SPEC.md names none. README.md gives the one that was chosen, whose
-  constants are typical figures for an indoor track and not measurements of any team.
-- **Who may use the console?** SPEC.md has no accounts, so there's no sign-in, and the server listens
-  on the loopback address alone. Any user of the machine can change a race, or DELETE one in mid-trial.
 
 ## Rules that must always hold
 1. An approved plan never takes a rider's modeled reserve below zero.
@@ -29,6 +15,7 @@
 5. A dropped rider never returns.
 6. Replanning never changes a lap that has been ridden.
 7. A suggestion is never worse than the turns that I already have.
+8. While my turns can still be ridden and nobody runs out, only I change them.
 
 ## Other rules that a coach would notice
 - A new race has turns of one lap each at 50 km/h, until the coach drafts their own.
@@ -37,12 +24,17 @@
 - Nobody may skip a turn. Whoever comes to the front leads for at least half a lap, even after a drop.
 - In a trial the plan is approved whenever it holds, without asking. When it doesn't, the status is
   "unapproved", and the best turns that were found are still shown. Only the coach changes the pace.
-- Each LAP or DROP may replace any turn that's left, even one that the coach has just typed.
+- Turns are kept only exactly. So if a rider who was to pull out leaves sooner, or anyone is dropped
+  while a pull-out is planned, the turns are looked for afresh.
 - A rider who is lost during a lap is reported before that lap's time, and counts as out for all of it.
 - A drop that leaves two riders is accepted, and ends the trial with no time.
 - The team can't be changed once a trial starts, and a lap can't be undone. To mend a mistyped lap,
   CLONE the race, start it, and enter the laps again with the turns and drops that SHOW lists.
+- A lap that takes a modeled reserve below zero is a fact, so it's accepted, and a rider who ends it
+  below zero counts as empty from there. Approval judges only the laps that are left, so a trial can
+  be approved with all four riders overdrawn.
 - "overdrawn" adds up how far below zero a rider's modeled reserve went in the laps that were ridden.
+- Any user of the machine can change a race, or DELETE one in mid-trial.
 - A pace is in hundredths of a km/h, even after EASE, so typing back the pace and turns that are
   shown gives the same plan.
 - Reserves are shown rounded down, so one that's below zero never looks like zero.

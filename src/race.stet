@@ -482,7 +482,8 @@ spec fn Race.keeps_if_they_hold(self, planned: [Half]) -> Bool {
   }
 }
 
-// Fixes the next lap, and revises the turns after it. Without `turns`, it was led as planned.
+// Fixes the next lap, and revises the turns after it if they no longer hold. Without `turns`, it
+// was led as planned.
 pub fn Race.record_lap(edit self, number: Int, milliseconds: Int, turns: [NamedTurn]) {
   // A lap that could have been ridden is never refused, whatever it did to the reserves.
   claim succeeds
@@ -566,10 +567,10 @@ pub fn Race.record_lap(edit self, number: Int, milliseconds: Int, turns: [NamedT
     forecast.holds_a_lap_on(before, was, as_ridden, later, @plan)
   }
 
-  @plan = suggest.better_turns(@situation(), @plan)
+  @plan = suggest.revised(@situation(), @plan, planned.halves[2..])
 }
 
-// Takes a rider out from the start of the next lap, and revises the turns.
+// Takes a rider out from the start of the next lap, and revises the turns if they no longer hold.
 pub fn Race.drop_rider(edit self, name: Name) {
   claim succeeds
     == (old @stage is :riding
@@ -607,6 +608,7 @@ pub fn Race.drop_rider(edit self, name: Name) {
     return
   }
 
-  @plan.rotation = rotation.of_changes(rest, @plan.rotation.halves)
-  @plan = suggest.better_turns(@situation(), @plan)
+  planned = @plan.rotation
+  @plan.rotation = rotation.of_changes(rest, planned.halves)
+  @plan = suggest.revised(@situation(), @plan, planned.halves)
 }

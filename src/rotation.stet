@@ -34,6 +34,10 @@ pub type BadTurns =
 // What can be seen of one half lap from the side of the track.
 pub data Lead { rider: RiderId, after_pull_out: Bool }
 
+fn Half.lead(self) -> Lead {
+  Lead { rider: @line.leader(), after_pull_out: @change is :pull_out }
+}
+
 pub spec fn leads(halves: [Half]) -> [Lead] {
   halves.map(half => Lead { rider: half.line.order[0], after_pull_out: half.change is :pull_out })
 }
@@ -108,7 +112,8 @@ pub fn of_turns(start: Line, turns: [Turn], halves: Int) -> Rotation {
 
     proof one_bad_turn_spoils_all(start, turns, index + 1)
     before = rotation.last_line()
-    change = opening_change(before, turn, is_first: index == 0)
+    lead = Lead { rider: turn.rider, after_pull_out: turn.after_pull_out }
+    change = opening_change(before, lead, is_first: index == 0)
     expected = before.order[if change is :stay or not before.has_led { 0 } else { 1 }]
     if turn.rider != expected or (change is not :stay and not before.has_led) {
       fail BadTurns.out_of_order(index, expected)
@@ -116,9 +121,7 @@ pub fn of_turns(start: Line, turns: [Turn], halves: Int) -> Rotation {
 
     if not rotation.push(change) { fail BadTurns.too_few_riders }
     spec begun = leads(rotation.halves)
-    prove begun
-      == written_out(turns[..index])
-        + [Lead { rider: turn.rider, after_pull_out: turn.after_pull_out }]
+    prove begun == written_out(turns[..index]) + [lead]
     for done in 1..turn.halves {
       invariant rotation.last_line().leader() == turn.rider
       invariant rotation.last_line().order == order_during_last(start, turns[..index + 1])
@@ -140,9 +143,9 @@ proof fn one_bad_turn_spoils_all(start: Line, turns: [Turn], count: Int) {
   }
 }
 
-fn opening_change(before: Line, turn: Turn, is_first: Bool) -> Change {
-  if turn.after_pull_out { return :pull_out }
-  if is_first and turn.rider == before.leader() { :stay } else { :swing }
+fn opening_change(before: Line, lead: Lead, is_first: Bool) -> Change {
+  if lead.after_pull_out { return :pull_out }
+  if is_first and lead.rider == before.leader() { :stay } else { :swing }
 }
 
 // Turns of one lap each, as a first draft.
@@ -161,20 +164,55 @@ pub spec fn carries_on(start: Line, halves: [Half]) -> Bool {
   }
 }
 
-// These changes at the same places, for a team that may be in another order than was planned. A
-// pull-out that would leave too few riders becomes a swing, and a new leader stays.
+// Whether this is a way to ride the leaders and pull-outs of part of a plan, from `start`.
+spec fn Rotation.is_led_like(self, start: Line, part: [Half]) -> Bool {
+  @start == start
+    and leads(@halves) == leads(part)
+    and every i in 1..part.size { line.follows(part[i - 1].line, part[i].change, part[i].line) }
+}
+
+// These changes at the same places, for a team that may be in another order than was planned. As in
+// TURNS, the first turn may continue the present leader's or follow it. A pull-out that would leave
+// too few riders becomes a swing, and a new leader stays.
 pub fn of_changes(start: Line, halves: [Half]) -> Rotation {
   claim result.start == start and result.halves.size == halves.size
 
   // Nothing is altered if the team is in the order that was planned.
   claim if carries_on(start, halves) { result.halves == halves }
 
+  // If the same leaders and pull-outs can be ridden from this start, they are.
+  claim every same: Rotation {
+    if same.is_led_like(start, halves) { result == same }
+  }
+
   var rotation = Rotation(start)
-  for half in halves {
-    _ = rotation.push(half.change) or rotation.push(:swing) or rotation.push(:stay)
+  for at, half in halves {
+    invariant every same: Rotation {
+      if same.is_led_like(start, halves) { rotation.halves == same.halves[..at] }
+    }
+
+    change = if at == 0 { opening_change(start, half.lead(), is_first: true) } else { half.change }
+    _ = rotation.push(change) or rotation.push(:swing) or rotation.push(:stay)
   }
 
   rotation
+}
+
+// The first half lap with another leader or pull-out than was planned.
+pub fn Rotation.first_difference(self, planned: [Half]) -> Size? {
+  require planned.size == @halves.size
+  claim (result is none) == (leads(@halves) == leads(planned))
+  claim if result is some(at) {
+    at < planned.size
+      and leads(@halves)[at] != leads(planned)[at]
+      and leads(@halves)[..at] == leads(planned)[..at]
+  }
+
+  for at, half in @halves {
+    if half.lead() != planned[at].lead() { return at }
+  }
+
+  none
 }
 
 pub fn Rotation.turns(self) -> List<Turn> {

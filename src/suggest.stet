@@ -1,6 +1,7 @@
 // Improves on the plan that the coach has, by its turns or by its pace.
 import ./forecast { Plan, Situation }
 import ./line
+import ./rotation { Half }
 import ./search
 import ./track { LapTime }
 
@@ -34,6 +35,15 @@ pub fn better_turns(now: Situation, plan: Plan) -> Plan {
 
   proof no_tighter_still_holds(now, plan, best)
   best
+}
+
+// The plan after a lap or a drop, where `carried` is as near to `planned` as the team can now ride.
+// Riders can't learn new turns on every lap, so better ones are only sought when they're needed.
+pub fn revised(now: Situation, carried: Plan, planned: [Half]) -> Plan {
+  require planned.size == carried.rotation.halves.size
+
+  is_same = carried.rotation.first_difference(planned) is none
+  if is_same and forecast.holds(now, carried) { carried } else { better_turns(now, carried) }
 }
 
 proof fn no_tighter_still_holds(now: Situation, plan: Plan, other: Plan) {
