@@ -16,6 +16,7 @@
 6. Replanning never changes a lap that has been ridden.
 7. A suggestion is never worse than the turns that I already have.
 8. While my turns can still be ridden and nobody runs out, only I change them.
+9. Whenever a lap or a drop changes my turns, the reply says so.
 
 ## Other rules that a coach would notice
 - A new race has turns of one lap each at 50 km/h, until the coach drafts their own.

@@ -35,3 +35,9 @@ pub fn apply(take race: Race, command: Command) -> Race {
 
   race
 }
+
+// The reply to a command that changed the race from `before` to `after`.
+pub fn reply(command: Command, before: Race, after: Race) -> Text {
+  may_revise_unasked = command is :record_lap(..) | :drop_rider(_)
+  report.outlook(after, if may_revise_unasked { after.first_revised_lap(before) } else { none })
+}

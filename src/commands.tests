@@ -28,8 +28,9 @@ fn send(edit race: Race, line: Str) -> Text? {
     match protocol.parse(line) {
       :query(name, query) => answer(name, race, query)
       :command(_, command) => {
+        before = copy race
         race = apply(copy race, command)
-        report.outlook(race)
+        reply(command, before, race)
       }
       else => panic("it isn't about one race")
     }
@@ -38,8 +39,8 @@ fn send(edit race: Race, line: Str) -> Text? {
   }
 }
 
-fn words_after(reply: Str, word: Str) -> List<List<Text>> {
-  reply.lines().filter_map(
+fn words_after(text: Str, word: Str) -> List<List<Text>> {
+  text.lines().filter_map(
     line => line.strip_prefix("{word} ").map(rest => rest.words().map(each => "{each}"))
   )
 }
@@ -201,8 +202,19 @@ fn leaders(edit race: Race) -> List<Text> {
 
 // Whether TURNS would take these turns, and nobody would run out.
 fn would_hold(take race: Race, turns: [Text]) -> Bool {
-  reply = send(edit race, "TURNS r {turns.join(" ")}") else return false
-  words_after(reply, "runs-out").is_empty()
+  shown = send(edit race, "TURNS r {turns.join(" ")}") else return false
+  words_after(shown, "runs-out").is_empty()
+}
+
+// The line that has to come before the status, if the laps after the first `ridden` have changed.
+fn revised_line(was: [Seen], now: [Seen], ridden: Int) -> Text? {
+  for at in 2 * ridden..now.size {
+    if turns_for(was[at..at + 1]) != turns_for(now[at..at + 1]) {
+      return "revised from lap {at / 2 + 1}"
+    }
+  }
+
+  none
 }
 
 // The model at the finish, if the team rides the turns that are planned.
@@ -228,10 +240,12 @@ test "whatever happens in a trial, what the coach reads keeps the rules" (steps:
       model.after(typed) is not none
     }
 
-    expect (send(edit race, request_for(step, history.size + 1, typed)) is not none) == is_valid
-    if not is_valid { continue }
+    response = send(edit race, request_for(step, history.size + 1, typed))
+    expect (response is not none) == is_valid
+    told = response else continue
 
     shown = send(edit race, "SHOW r") else panic("SHOW is always answered")
+    expect not shown.contains("revised")
     ridden = words_after(shown, "lap")
     expect ridden.first_items(history.size) == history
     match step {
@@ -257,15 +271,24 @@ test "whatever happens in a trial, what the coach reads keeps the rules" (steps:
     expect (status == "abandoned,") == (model.order.size < 3)
     expect (status == "finished") == (history.size == laps)
     if race.is_over() {
+      expect not told.contains("revised")
       expect_chart(edit race, model, times, history.size)
       return
     }
 
     to_finish = model.to_finish(edit race)
     expect to_finish.halves.size == 2 * laps
+    var revised: Text? = none
     if step is :planned_lap(_) | :led_lap(..) | :moved_lap(..) | :drop(_) {
       left = turns_for(planned_halves[model.halves.size..])
       if would_hold(race, left) { expect words_after(shown, "turns") == [left] }
+      revised = revised_line(planned_halves, to_finish.halves, history.size)
+    }
+
+    if revised is some(line) {
+      expect told.lines().last_items(2)[0] == line
+    } else {
+      expect not told.contains("revised")
     }
 
     pace = words_after(shown, "pace")[0].map(speed => 900.0 / number(speed))

@@ -398,9 +398,13 @@ test "when two timekeepers send the same lap, it's counted once" {
 test "whatever fails, a lap is saved with its revised plan or not at all, and a confirmed one is kept" {
   with_trial(() => {
     before = ask("SHOW final")
-    reply = simulate(() => send("keeper", "LAP final 1 21"))
+    reply = simulate(() => send("keeper", "LAP final 1 21 ann:0.5 bo:0.5"))
     after = send("reader", "SHOW final")
-    if reply.ends_with("\nOK") { expect after.ends_with(reply) }
+    if reply.ends_with("\nOK") {
+      expect lines_of(reply, "revised") == ["from lap 2"]
+      expect after.ends_with(reply.replace("revised from lap 2\n", ""))
+    }
+
     expect after == before
       or (lines_of(after, "lap").size == 1 and lines_of(after, "pace") == ["60 60 60"])
   })
@@ -490,13 +494,17 @@ fn with_even_trial(scenario: fn(Str)) {
 }
 
 fn ride_on_schedule(last_lap: Int) {
-  for lap in 2..=last_lap { run(["LAP final {lap} 15.254"]) }
+  for lap in 2..=last_lap {
+    reply = ask("LAP final {lap} 15.254")
+    expect reply.ends_with("\nOK") and lines_of(reply, "revised").is_empty()
+  }
 }
 
 test "a team that rides its approved turns is saved with them" {
   with_even_trial(reply => {
     expect lines_of(reply, "turns") == ["ann:1 bo:2 cy:2 di:2 ann:2 bo:2 cy:2 di:2"]
     expect lines_of(reply, "lowest") == ["ann:11.48 bo:9.31 cy:12.26 di:3.47 kJ"]
+    expect lines_of(reply, "revised").is_empty()
     ride_on_schedule(16)
     shown = ask("SHOW final")
     expect lines_of(shown, "lap").map(lap => lap.words().list()[2..].join(" "))
@@ -512,6 +520,7 @@ test "losing a rider who has no turn left keeps the turns, and the trial" {
     expect lines_of(reply, "status") == ["approved, riding lap 13"]
     expect lines_of(reply, "turns") == ["cy:2 di:2"]
     expect lines_of(reply, "finish") == ["4:09.740 with 3 riders, timed on cy"]
+    expect lines_of(reply, "revised").is_empty()
   })
 }
 
@@ -520,10 +529,40 @@ test "a fast lap with an early changeover keeps the turns, though better ones ar
     reply = ask("LAP final 2 14.5 bo:1")
     expect lines_of(reply, "turns") == ["bo:2 cy:2 di:2 ann:2 bo:2 cy:2 di:2"]
     expect lines_of(reply, "status") == ["approved, riding lap 3"]
+    expect lines_of(reply, "revised").is_empty()
     suggestion = ask("SUGGEST final")
     expect lines_of(suggestion, "turns") != lines_of(reply, "turns")
     expect lines_of(suggestion, "gain")[0].ends_with(" kJ in the lowest reserve")
     expect lines_of(ask("ADOPT final"), "turns") == lines_of(suggestion, "turns")
+  })
+}
+
+test "a lap revises turns that no longer hold, and says from which lap" {
+  with_even_trial(_ => {
+    expect lines_of(ask("PACE final 60.5"), "runs-out")[0].starts_with("di ")
+    reply = ask("LAP final 2 14.876")
+    expect lines_of(reply, "turns") == ["bo:3 cy:3.5 di:1.5 ann:3 out bo:1 cy:2"]
+    expect reply.ends_with("\nrevised from lap 5\nstatus approved, riding lap 3\nOK")
+    expect lines_of(ask("SHOW final"), "revised").is_empty()
+  })
+}
+
+test "losing the rider whose turn is next revises the turns, and says so" {
+  with_even_trial(_ => {
+    ride_on_schedule(2)
+    reply = ask("DROP final bo")
+    expect not lines_of(reply, "turns")[0].contains("bo")
+    expect reply.ends_with("\nrevised from lap 3\nstatus approved, riding lap 3\nOK")
+  })
+}
+
+test "calling off a pull-out is a revision, even if the leaders stay the same" {
+  with_trial(() => {
+    run(["TURNS final ann:3.5 out bo:0.5", "LAP final 1 21", "LAP final 2 16", "LAP final 3 16"])
+    run(["PACE final 30"])
+    reply = ask("DROP final di")
+    expect lines_of(reply, "turns") == ["ann:0.5 bo:0.5"]
+    expect lines_of(reply, "revised") == ["from lap 4"]
   })
 }
 

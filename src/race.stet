@@ -164,6 +164,25 @@ pub fn Race.carries_on_from(self, earlier: Race) -> Bool {
     and (not earlier.has_started() or (@has_started() and @riders == earlier.riders))
 }
 
+// The first of the laps left that has another leader or pull-out than it had in an earlier version
+// of this race. A trial that's over has none.
+pub fn Race.first_revised_lap(self, earlier: Race) -> Int? {
+  require earlier.track == @track and earlier.ridden.size <= @ridden.size
+
+  spec was =
+    rotation.leads(earlier.plan.rotation.halves[2 * (@ridden.size - earlier.ridden.size)..])
+  spec now = rotation.leads(@plan.rotation.halves)
+  claim (result is none) == (@is_over() or now == was)
+  claim if result is some(lap) {
+    same = 2 * (lap - 1 - @ridden.size)
+    0 <= same < now.size and now[..same] == was[..same] and now[..same + 2] != was[..same + 2]
+  }
+
+  if @is_over() { return none }
+  planned = earlier.plan.rotation.halves.last_items(@plan.rotation.halves.size)
+  @ridden.size + (try @plan.rotation.first_difference(planned)) / 2 + 1
+}
+
 pub fn Race.has_team(self) -> Bool { @riders.size == team_size }
 
 pub fn Race.check_team(self) {

@@ -27,7 +27,7 @@ pub fn show(name: Name, race: Race) -> Text {
 }
 
 // What the plan leads to. This is also the reply to each change.
-pub fn outlook(race: Race) -> Text {
+pub fn outlook(race: Race, revised_from: Int? = none) -> Text {
   if not race.has_team() {
     return "status incomplete, with {race.riders.size} of 4 riders\n"
   }
@@ -38,7 +38,8 @@ pub fn outlook(race: Race) -> Text {
     :abandoned => ""
   }
 
-  overdrawn_lines(race) + ahead + "status {status(race)}\n"
+  revised = if revised_from is some(lap) { "revised from lap {lap}\n" } else { "" }
+  overdrawn_lines(race) + ahead + revised + "status {status(race)}\n"
 }
 
 // The riders who have already done more than the model allows, and by how much in all.

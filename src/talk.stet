@@ -9,7 +9,6 @@ import ./name { Name }
 import ./protocol { Command, Request }
 import ./race { Race }
 import ./refusal { Refusal }
-import ./report
 import ./state { database }
 
 const max_line_size = 4_096
@@ -79,19 +78,20 @@ fn respond(request: Request) -> Text {
       if query is not :suggest { return commands.answer(name, race, query) }
       cores.compute(() => commands.answer(name, race, query)) else fail listener.EndReason.draining
     }
-    :command(name, command) => report.outlook(change_race(name, command))
+    :command(name, command) => change_race(name, command)
   }
 }
 
-// Returns the race as it was saved. A command may search for turns, so it runs outside the store's
-// change, where it would hold up every other race. It runs again if someone else got in first.
-fn change_race(name: Name, command: Command) -> Race {
+// Returns the reply, once the race is saved. A command may search for turns, so it runs outside the
+// store's change, where it would hold up every other race. It runs again if someone else got in
+// first.
+fn change_race(name: Name, command: Command) -> Text {
   loop {
     before = database.state().race(name)
     after =
       cores.compute(() => commands.apply(before, command)) else fail listener.EndReason.draining
     was_saved = database.change(rules.no_caller(), (state, _) => state.replace(name, before, after))
-    if was_saved { return after }
+    if was_saved { return commands.reply(command, before, after) }
   }
 }
 
