@@ -279,6 +279,25 @@ test "a suggestion changes nothing until it's adopted" {
   })
 }
 
+// Riders, and a pace that very few turns can hold.
+const uneven_teams: List<(Text, Text)> = [
+  ("a 327 34 86 0.2, b 431 34 80 0.24, c 364 34 88 0.18, d 425 32 94 0.2", "43 64.1"),
+  ("a 405 33 88 0.25, b 300 31 96 0.25, c 378 18 97 0.23, d 311 23 83 0.25", "43 56.62"),
+  ("a 302 24 95 0.18, b 432 27 82 0.25, c 306 35 88 0.24, d 378 29 91 0.22", "43 59.54"),
+]
+
+test "an uneven team at its limit is given turns that hold" {
+  (riders, pace) = uneven_teams[each(0..3)]
+  with_server(() => {
+    run(["NEW final"])
+    for rider in riders.split(',') { run(["RIDER final {rider}"]) }
+    run(["PACE final {pace}"])
+    expect lines_of(ask("SUGGEST final"), "runs-out") == []
+    expect lines_of(ask("ADOPT final"), "runs-out") == []
+    run(["APPROVE final"])
+  })
+}
+
 test "when no turns can hold the pace, the best ones still say who runs out" {
   with_team(() => {
     run(["PACE final 43 66"])
