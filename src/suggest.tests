@@ -1,5 +1,7 @@
 import random
-import ./line { Change }
+import ./effort
+import ./forecast { Energies }
+import ./line { Change, Line }
 import ./rider { Joules, Rider, Watts }
 import ./rotation { Rotation }
 import ./samples
@@ -85,6 +87,77 @@ test "over 4,000 m, a much wider search gains less than 250 J" {
   suggested = better_turns(now, samples.plan(samples.pace(16, 15_000), [32]))
   floor = forecast.margin(now, suggested) + 250_000
   expect search.best_rotation(now, suggested.pace, line.starting(), floor, 4_000) is none
+}
+
+// Whether any turns at all hold. It follows every way to ride each half lap, and only forgets one
+// if another leaves the same order and no rider in it with less.
+fn can_hold(now: Situation, pace: [LapTime]) -> Bool {
+  var ways = Map<Line, List<Energies>>.of_pairs([(line.starting(), [now.reserves])])
+  for at in 0..2 * pace.size {
+    var next = Map<Line, List<Energies>>()
+    for before, teams in ways {
+      for change in Change.all {
+        half = Half { change, line: before.after(change) else continue }
+        excesses = List.filled_by(4, id => now.excess(pace, at, half, id))
+        for team in teams {
+          var left = [0; 4]
+          for id in half.line.order {
+            left[id] = effort.reserve_after(1_000 * now.riders[id].reserve, team[id], excesses[id])
+          }
+
+          if half.line.order.all(id => left[id] >= 0) {
+            next.get_or_insert(half.line, []).push(left)
+          }
+        }
+      }
+    }
+
+    ways = Map.of(next.entry_list(), entry => (entry.key, unbeaten(entry.value)))
+  }
+
+  not ways.is_empty()
+}
+
+fn unbeaten(teams: [Energies]) -> List<Energies> {
+  var kept = List<Energies>()
+  for a in teams.sorted_by(team => -team.sum()) {
+    if not kept.any(b => b[0] >= a[0] and b[1] >= a[1] and b[2] >= a[2] and b[3] >= a[3]) {
+      kept.push(a)
+    }
+  }
+
+  kept
+}
+
+fn uneven_team(edit rng: random.Rng) -> Situation {
+  var now = samples.at_start(16)
+  for id in 0..4 {
+    now.riders[id].power = 290 + rng.below(161)
+    now.riders[id].reserve = 15_000 + rng.below(20_001)
+    now.riders[id].mass = 75 + rng.below(24)
+    now.riders[id].drag_area = 1_800 + rng.below(701)
+    now.reserves[id] = 1_000 * now.riders[id].reserve
+  }
+
+  now
+}
+
+fn suggested_at(now: Situation, flying: LapTime) -> Plan {
+  better_turns(now, Plan { pace: samples.pace(16, flying), rotation: rotation.lap_each(16) })
+}
+
+test "where the suggestion for an uneven team just falls short, no turns hold" {
+  set_time_limit(120s)
+  var rng = random.new(each(0..12))
+  now = uneven_team(edit rng)
+  var too_fast: LapTime = 13_000, held: LapTime = 18_000
+  while held - too_fast > 5 {
+    middle = (too_fast + held) / 2
+    if forecast.holds(now, suggested_at(now, middle)) { held = middle } else { too_fast = middle }
+  }
+
+  expect can_hold(now, samples.pace(16, held))
+  expect not can_hold(now, samples.pace(16, too_fast))
 }
 
 test "easing adds just enough to each lap" {
