@@ -1,11 +1,7 @@
 # Notes
 
 ## Open questions
-- **Must a suggestion be the best turns?** SPEC.md says "improved", so the search is quick and may
-  miss them, which for an uneven team can cost the lowest reserve about 1 kJ. It can then say that a
-  rider runs out when other turns would hold. Take riders `a 302 24 95 0.18`, `b 432 27 82 0.25`,
-  `c 306 35 88 0.24` and `d 378 29 91 0.22`, at a pace of `43 59.54`. ADOPT is 0.25 kJ short, though
-  `a:0.5 b:2.5 c:3.5 out d:4.5 a:2.5 b:2.5` holds. A wider search would miss less, but slow each LAP.
+None.
 
 ## Rules that must always hold
 1. An approved plan never takes a rider's modeled reserve below zero.

@@ -3,6 +3,7 @@
 // It builds plans half a lap at a time. Partial plans that have the riders in the same order, with
 // about the same reserves, have about the same future, so only the best of each such set is kept.
 // Nothing here is trusted: suggest.stet forecasts what it finds, and then decides.
+import arrays
 import ./effort
 import ./forecast { Energies, Situation }
 import ./line { Change, Line, team_size }
@@ -21,7 +22,22 @@ type Candidate {
 // The candidates that have the riders in one order.
 type Group { line: Line, candidates: List<Candidate> = [] }
 
-type Search { now: Situation, pace: List<LapTime>, width: Size, floor: Int }
+pub type Aim =
+  // Leave as much as possible to every rider, including one who pulls out.
+  | best_lows
+
+  // Just stay above the floor. Then it doesn't matter what a rider had when they left, and a
+  // candidate is useless if another leaves everyone as much. That leaves few to thin out.
+  | above_floor
+
+type Search {
+  now: Situation,
+  fulls: Energies,
+  pace: List<LapTime>,
+  width: Size,
+  floor: Int,
+  aim: Aim,
+}
 
 // The best rotation that it finds in which nobody goes below `floor`. It keeps at most `width`
 // candidates for each order of the riders, and is exact if it never has more.
@@ -31,14 +47,11 @@ pub fn best_rotation(
   start: Line,
   floor: Int,
   width: Size,
+  aim: Aim,
 ) -> Rotation? {
-  search = Search { now, pace, width, floor }
-  root = Candidate {
-    reserves: now.reserves,
-    lows: [Int.max_value(); team_size],
-    parent: 0,
-    change: :stay,
-  }
+  fulls = arrays.map(now.riders, rider => effort.full_reserve(rider))
+  search = Search { now, fulls, pace, width, floor, aim }
+  root = Candidate { reserves: now.reserves, lows: fulls, parent: 0, change: :stay }
 
   var groups: List<Group> = [Group { line: copy start, candidates: [root] }]
   var layers = List<List<Candidate>>()
@@ -54,7 +67,6 @@ pub fn best_rotation(
 
 // Adds half lap number `at` to each candidate, in each way that's allowed.
 fn Search.extend(self, groups: [Group], at: Size) -> List<Group> {
-  fulls = @now.riders.map(rider => effort.full_reserve(rider))
   var next = List<Group>(), first_parent = 0
   for group in groups {
     for change in Change.all {
@@ -65,20 +77,45 @@ fn Search.extend(self, groups: [Group], at: Size) -> List<Group> {
       edit into = next.first_where(each => each.line == half.line) else panic("it was just added")
       for index, parent in group.candidates {
         var child = Candidate { ..parent, parent: first_parent + index, change }
-        for id in 0..team_size {
-          child.reserves[id] = effort.reserve_after(fulls[id], parent.reserves[id], excesses[id])
+        for id in group.line.order {
+          child.reserves[id] = effort.reserve_after(@fulls[id], parent.reserves[id], excesses[id])
           child.lows[id] = min(parent.lows[id], child.reserves[id])
         }
 
-        if half.line.order.all(id => child.lows[id] >= @floor) { into.candidates.push(child) }
+        if @aim is :above_floor and change is :pull_out { child.reserves[group.line.leader()] = 0 }
+        if group.line.order.all(id => child.lows[id] >= @floor) { into.candidates.push(child) }
       }
     }
 
     first_parent += group.candidates.size
   }
 
-  for edit group in next { thin(edit group.candidates, @width) }
+  for edit group in next {
+    if @aim is :above_floor and group.candidates.size > @width {
+      drop_beaten(edit group.candidates)
+    }
+
+    thin(edit group.candidates, @width)
+  }
+
   next
+}
+
+// Drops each candidate for which another leaves every rider at least as much.
+fn drop_beaten(edit candidates: List<Candidate>) {
+  candidates.sort_by_int(candidate => -candidate.reserves.sum())
+  var unbeaten = List<Energies>()
+  candidates.retain(candidate => {
+    if unbeaten.any(other => has_as_much(other, candidate.reserves)) { return false }
+    unbeaten.push(candidate.reserves)
+    true
+  })
+}
+
+fn has_as_much(a: Energies, b: Energies) -> Bool {
+  var least_spare = 0
+  for id in 0..team_size { least_spare = min(least_spare, a[id] - b[id]) }
+  least_spare == 0
 }
 
 // Keeps the freshest candidate in each cell of a grid of reserves, which is made coarser until few

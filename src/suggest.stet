@@ -2,18 +2,31 @@
 import ./forecast { Plan, Situation }
 import ./line
 import ./rotation { Half }
-import ./search
+import ./search { Aim }
 import ./track { LapTime }
 
-// Each round searches only among plans as good as the best so far, which rules out most of them.
-// So a few narrow rounds do better than one wide one, and take less time.
-const round_widths = [30, 100, 200, 400, 400]
+// Each round searches only among plans that are at least as good as the best so far, which rules
+// out most of them. So a few narrow rounds do better than one wide one, and take less time.
+pub type Round =
+  | as_good(width: Size)  // This kind also settles ties.
+  | better(width: Size)   // Its lowest reserve has to be higher.
+
+// The team is riding while it waits for a revision, which has to come within half a second.
+const quick_rounds: List<Round> = [
+  :as_good(30),
+  :as_good(100),
+  :as_good(200),
+  :as_good(400),
+  :as_good(400),
+]
+
+const all_rounds: List<Round> = quick_rounds + [:better(200), :better(400), :better(1_000)]
 
 const easing_step = 10  // In milliseconds a lap.
 
 // The same pace, with the turns that leave the most to the rider who is left with least. A tie is
 // settled by the next rider, and so on. The plan is kept unless another is strictly better.
-pub fn better_turns(now: Situation, plan: Plan) -> Plan {
+pub fn better_turns(now: Situation, plan: Plan, rounds: [Round] = all_rounds) -> Plan {
   claim result.pace == plan.pace and result.rotation.start == plan.rotation.start
 
   // **Suggestions.** The tightest reserve is never tighter than it was.
@@ -24,11 +37,17 @@ pub fn better_turns(now: Situation, plan: Plan) -> Plan {
 
   if plan.pace.is_empty() { return plan }
   var best = copy plan
-  for width in round_widths {
+  for round in rounds {
     invariant best.pace == plan.pace and best.rotation.start == plan.rotation.start
 
-    floor = forecast.margin(now, best)
-    rotation = search.best_rotation(now, plan.pace, plan.rotation.start, floor, width) else continue
+    margin = forecast.margin(now, best)
+    (floor, width, aim) = match round {
+      :as_good(width) => (margin, width, Aim.best_lows)
+      :better(width) => (margin + 1, width, Aim.above_floor)
+    }
+
+    rotation =
+      search.best_rotation(now, plan.pace, plan.rotation.start, floor, width, aim) else continue
     found = Plan { pace: copy plan.pace, rotation }
     if score(now, found) > score(now, best) { best = found }
   }
@@ -43,7 +62,11 @@ pub fn revised(now: Situation, carried: Plan, planned: [Half]) -> Plan {
   require planned.size == carried.rotation.halves.size
 
   is_same = carried.rotation.first_difference(planned) is none
-  if is_same and forecast.holds(now, carried) { carried } else { better_turns(now, carried) }
+  if is_same and forecast.holds(now, carried) {
+    carried
+  } else {
+    better_turns(now, carried, quick_rounds)
+  }
 }
 
 proof fn no_tighter_still_holds(now: Situation, plan: Plan, other: Plan) {

@@ -86,7 +86,8 @@ test "over 4,000 m, a much wider search gains less than 250 J" {
   now = random_team(edit rng, 16)
   suggested = better_turns(now, samples.plan(samples.pace(16, 15_000), [32]))
   floor = forecast.margin(now, suggested) + 250_000
-  expect search.best_rotation(now, suggested.pace, line.starting(), floor, 4_000) is none
+  expect search.best_rotation(now, suggested.pace, line.starting(), floor, 4_000, :best_lows)
+    is none
 }
 
 // Whether any turns at all hold. It follows every way to ride each half lap, and only forgets one
