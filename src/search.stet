@@ -3,7 +3,6 @@
 // It builds plans half a lap at a time. Partial plans that have the riders in the same order, with
 // about the same reserves, have about the same future, so only the best of each such set is kept.
 // Nothing here is trusted: suggest.stet forecasts what it finds, and then decides.
-import arrays
 import ./effort
 import ./forecast { Energies, Situation }
 import ./line { Change, Line, team_size }
@@ -30,14 +29,7 @@ pub type Aim =
   // candidate is useless if another leaves everyone as much. That leaves few to thin out.
   | above_floor
 
-type Search {
-  now: Situation,
-  fulls: Energies,
-  pace: List<LapTime>,
-  width: Size,
-  floor: Int,
-  aim: Aim,
-}
+type Search { now: Situation, pace: List<LapTime>, width: Size, floor: Int, aim: Aim }
 
 // The best rotation that it finds in which nobody goes below `floor`. It keeps at most `width`
 // candidates for each order of the riders, and is exact if it never has more.
@@ -49,9 +41,13 @@ pub fn best_rotation(
   width: Size,
   aim: Aim,
 ) -> Rotation? {
-  fulls = arrays.map(now.riders, rider => effort.full_reserve(rider))
-  search = Search { now, fulls, pace, width, floor, aim }
-  root = Candidate { reserves: now.reserves, lows: fulls, parent: 0, change: :stay }
+  search = Search { now, pace, width, floor, aim }
+  root = Candidate {
+    reserves: now.reserves,
+    lows: [Int.max_value(); team_size],
+    parent: 0,
+    change: :stay,
+  }
 
   var groups: List<Group> = [Group { line: copy start, candidates: [root] }]
   var layers = List<List<Candidate>>()
@@ -67,8 +63,10 @@ pub fn best_rotation(
 
 // Adds half lap number `at` to each candidate, in each way that's allowed.
 fn Search.extend(self, groups: [Group], at: Size) -> List<Group> {
+  fulls = @now.riders.map(rider => effort.full_reserve(rider))
   var next = List<Group>(), first_parent = 0
   for group in groups {
+    leader = group.line.leader()
     for change in Change.all {
       half = Half { change, line: group.line.after(change) else continue }
       var excesses = [0; team_size]
@@ -77,12 +75,13 @@ fn Search.extend(self, groups: [Group], at: Size) -> List<Group> {
       edit into = next.first_where(each => each.line == half.line) else panic("it was just added")
       for index, parent in group.candidates {
         var child = Candidate { ..parent, parent: first_parent + index, change }
-        for id in group.line.order {
-          child.reserves[id] = effort.reserve_after(@fulls[id], parent.reserves[id], excesses[id])
+        for id in 0..team_size {
+          child.reserves[id] = effort.reserve_after(fulls[id], parent.reserves[id], excesses[id])
           child.lows[id] = min(parent.lows[id], child.reserves[id])
         }
 
-        if @aim is :above_floor and change is :pull_out { child.reserves[group.line.leader()] = 0 }
+        // Counting a rider who leaves as full makes candidates alike that differ only in them.
+        if @aim is :above_floor and change is :pull_out { child.reserves[leader] = fulls[leader] }
         if group.line.order.all(id => child.lows[id] >= @floor) { into.candidates.push(child) }
       }
     }
@@ -123,17 +122,20 @@ fn has_as_much(a: Energies, b: Energies) -> Bool {
 fn thin(edit candidates: List<Candidate>, width: Size) {
   if candidates.size <= width { return }
   candidates.sort_by_int(candidate => -candidate.reserves.sum() - candidate.lows.sum())
-  var cell_size = finest_cell
+  var cell_size = finest_cell, seen = Set<Int>()
+  seen.reserve(candidates.size)
   while candidates.size > width {
-    var seen = Set<Energies>()
+    seen.clear()
     candidates.retain(candidate => seen.add(cell_of(candidate.reserves, cell_size)))
     cell_size += cell_size / 2
   }
 }
 
-fn cell_of(reserves: Energies, size: Int) -> Energies {
-  var cell = [0; team_size]
-  for id, left in reserves { cell[id] = left.floor_div(size) }
+// Most of a search's time goes on these, and one number is much quicker to look up than four. Two
+// cells only get the same number if they're 6.5 MJ apart, which is more than any turns can save.
+fn cell_of(reserves: Energies, size: Int) -> Int {
+  var cell = 0
+  for left in reserves { cell = (cell <<% 16) +% left.floor_div(size) }
   cell
 }
 

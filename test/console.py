@@ -65,6 +65,23 @@ def ride_the_longest_race():
     print(f"the longest race's slowest reply took {coach.slowest:.2f} s")
 
 
+def answer_in_time():
+    """A hopeless pace rules out the fewest plans. The best of three allows for a busy machine."""
+    limits = {"SUGGEST timed": 2, "ADOPT timed": 2, "LAP timed 1 21": 0.5, "DROP timed di": 0.5}
+    quickest = {request: float("inf") for request in limits}
+    coach = Coach()
+    for _ in range(3):
+        coach.draft("timed", "4000 16", "43 50")
+        for request in ["APPROVE timed", "START timed", "PACE timed 100"]:
+            coach.ask(request)
+        for request in limits:
+            began = time.monotonic()
+            assert "runs-out" in coach.ask(request)
+            quickest[request] = min(quickest[request], time.monotonic() - began)
+        coach.ask("DELETE timed")
+    assert all(quickest[request] < limits[request] for request in limits), quickest
+
+
 def plan_a_final(number):
     coach = Coach()
     coach.draft(f"final-{number}", "4000 16", "43 60.5")
@@ -98,6 +115,7 @@ def post_from_a_web_page():
 server = start_server()
 try:
     ride_the_longest_race()
+    answer_in_time()
     paste_several_requests()
     with ThreadPoolExecutor(40) as pool:
         assert len(set(pool.map(plan_a_final, range(40)))) == 1
