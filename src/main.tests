@@ -279,22 +279,40 @@ test "a suggestion changes nothing until it's adopted" {
   })
 }
 
-// Riders, and a pace that very few turns can hold.
-const uneven_teams: List<(Text, Text)> = [
-  ("a 327 34 86 0.2, b 431 34 80 0.24, c 364 34 88 0.18, d 425 32 94 0.2", "43 64.1"),
-  ("a 405 33 88 0.25, b 300 31 96 0.25, c 378 18 97 0.23, d 311 23 83 0.25", "43 56.62"),
-  ("a 302 24 95 0.18, b 432 27 82 0.25, c 306 35 88 0.24, d 378 29 91 0.22", "43 59.54"),
+// Riders, a pace that very few turns can hold, and the first lap of some that do.
+const uneven_teams: List<(Text, Text, Text)> = [
+  ("a 327 34 86 0.2, b 431 34 80 0.24, c 364 34 88 0.18, d 425 32 94 0.2", "43 64.1", "a:1"),
+  ("a 405 33 88 0.25, b 300 31 96 0.25, c 378 18 97 0.23, d 311 23 83 0.25", "43 56.62", "a:1"),
+  (
+    "a 302 24 95 0.18, b 432 27 82 0.25, c 306 35 88 0.24, d 378 29 91 0.22",
+    "43 59.54",
+    "a:0.5 b:0.5",
+  ),
 ]
 
-test "an uneven team at its limit is given turns that hold" {
-  (riders, pace) = uneven_teams[each(0..3)]
+// The scenario is given the team's pace and first lap.
+fn with_uneven_team(scenario: fn(Str, Str)) {
+  (riders, pace, first_lap) = uneven_teams[each(0..3)]
   with_server(() => {
     run(["NEW final"])
     for rider in riders.split(',') { run(["RIDER final {rider}"]) }
+    scenario(pace, first_lap)
+  })
+}
+
+test "an uneven team at its limit is given turns that hold" {
+  with_uneven_team((pace, _) => {
     run(["PACE final {pace}"])
     expect lines_of(ask("SUGGEST final"), "runs-out") == []
     expect lines_of(ask("ADOPT final"), "runs-out") == []
     run(["APPROVE final"])
+  })
+}
+
+test "an uneven team that's taken to its limit in a trial gets a revision that holds" {
+  with_uneven_team((pace, first_lap) => {
+    run(["APPROVE final", "START final", "PACE final {pace}"])
+    expect lines_of(ask("LAP final 1 20.93 {first_lap}"), "status") == ["approved, riding lap 2"]
   })
 }
 

@@ -11,16 +11,19 @@ pub type Round =
   | as_good(width: Size)  // This kind also settles ties.
   | better(width: Size)   // Its lowest reserve has to be higher.
 
-// The team is riding while it waits for a revision, which has to come within half a second.
-const quick_rounds: List<Round> = [
-  :as_good(30),
-  :as_good(100),
-  :as_good(200),
-  :as_good(400),
-  :as_good(400),
-]
+const narrow_rounds: List<Round> = [:as_good(30), :as_good(100), :as_good(200)]
+const quick_rounds: List<Round> = narrow_rounds + [:as_good(400), :as_good(400), :better(200)]
+const all_rounds: List<Round> = quick_rounds + [:better(400), :better(1_000)]
 
-const all_rounds: List<Round> = quick_rounds + [:better(200), :better(400), :better(1_000)]
+// The team is riding while it waits for a revision, which has to come within half a second. Over
+// a long distance, that leaves no time for the wide rounds.
+fn rounds_for_revision(laps_left: Size) -> List<Round> {
+  if laps_left <= 30 {
+    quick_rounds
+  } else {
+    narrow_rounds + [:better(100), :better(100), :better(200)]
+  }
+}
 
 const easing_step = 10  // In milliseconds a lap.
 
@@ -65,7 +68,7 @@ pub fn revised(now: Situation, carried: Plan, planned: [Half]) -> Plan {
   if is_same and forecast.holds(now, carried) {
     carried
   } else {
-    better_turns(now, carried, quick_rounds)
+    better_turns(now, carried, rounds_for_revision(carried.pace.size))
   }
 }
 
