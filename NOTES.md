@@ -10,23 +10,36 @@ None.
 4. Riders take the lead in the order that they're actually riding in.
 5. A dropped rider never returns.
 6. Replanning never changes a lap that has been ridden.
-7. A suggestion is never worse than the turns that I already have.
-8. While my turns can still be ridden and nobody runs out, only I change them.
+7. A suggestion is never worse than the turns that I already have. Any turns within the limits count
+   as better than turns that break one.
+8. While my turns can still be ridden, are within the limits and nobody runs out, only I change them.
 9. Whenever a lap or a drop changes my turns, the reply says so.
+10. No plan that's approved, suggested or revised has a turn outside its rider's limits.
+11. FASTEST's plan is within the limits, and leaves everyone what I asked for, at exactly the speeds
+    shown.
+12. If my plan already does that, FASTEST succeeds and never makes it slower.
 
 ## Other rules that a coach would notice
 - A new race has turns of one lap each at 50 km/h, until the coach drafts their own.
 - Turns belong to starting places, so ORDER and REMOVE give the same turns to other riders.
 - A plan lets a rider leave only from the front, at the end of a turn. DROP takes one from anywhere.
 - Nobody may skip a turn. Whoever comes to the front leads for at least half a lap, even after a drop.
-- In a trial the plan is approved whenever it holds, without asking. When it doesn't, the status is
-  "unapproved", and the best turns that were found are still shown. Only the coach changes the pace.
+- In a trial the plan is approved whenever it holds and is within the limits, without asking.
+  Otherwise the status is "unapproved", and its turns are still shown. Only the coach changes the pace.
+- A turn that ends in a pull-out has to reach its rider's shortest. One that DROP cuts off needn't.
+- A clone has the limits as they are now, so the plan that its trial began with may break them.
+- FASTEST leaves the kJ to a rider who is to pull out too, but not to one who is already out.
+- FASTEST goes no further once any lap that it changes is at 10 or 100 km/h.
+- FASTEST keeps my turns unless it finds others that allow a faster pace.
+- A lap is timed to the millisecond. On a short, fast lap (over 60 km/h for 100 m, or 94 for 250 m),
+  that can move a speed from PACE or FASTEST by 0.01 km/h. The speed that's shown is the one judged.
 - Turns are kept only exactly. So if a rider who was to pull out leaves sooner, or anyone is dropped
   while a pull-out is planned, the turns are looked for afresh.
 - A rider who is lost during a lap is reported before that lap's time, and counts as out for all of it.
 - A drop that leaves two riders is accepted, and ends the trial with no time.
-- The team can't be changed once a trial starts, and a lap can't be undone. To mend a mistyped lap,
-  CLONE the race, start it, and enter the laps again with the turns and drops that SHOW lists.
+- Once a trial starts, only the team's limits can be changed, and a lap can't be undone. To mend a
+  mistyped lap, CLONE the race, start it, and enter the laps again with the turns and drops that SHOW
+  lists.
 - A lap that takes a modeled reserve below zero is a fact, so it's accepted, and a rider who ends it
   below zero counts as empty from there. Approval judges only the laps that are left, so a trial can
   be approved with all four riders overdrawn.
