@@ -23,6 +23,7 @@ pub fn apply(take race: Race, command: Command) -> Race {
     :enter_rider(entry) => race.enter_rider(entry)
     :remove_rider(name) => race.remove_rider(name)
     :set_order(names) => race.set_order(names)
+    :set_limit(name, limit) => race.set_limit(name, limit)
     :set_pace(speeds) => race.set_pace(speeds)
     :set_turns(turns) => race.set_turns(turns)
     :adopt => race.adopt_suggestion()

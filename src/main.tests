@@ -244,6 +244,7 @@ test "a change withdraws the approval, and a refused one doesn't" {
       "TURNS final {even_turns}",
       "RIDER final di 371 20",
       "ORDER final bo ann cy di",
+      "LIMIT final di 1 3",
     ] {
       run(["APPROVE final"])
       expect ask("TURNS final ann:1").starts_with("ERR ") and status() == "approved"
@@ -641,6 +642,64 @@ test "a clone of a trial is a draft of the plan that it began with" {
   })
 }
 
+// A draft in turns of two laps each, which hold and are within these limits.
+fn with_limits(scenario: fn()) {
+  with_team(() => {
+    run([
+      "PACE final 43 59",
+      "TURNS final {even_turns}",
+      "LIMIT final ann 1.5 2.5",
+      "LIMIT final bo 1 2",
+      "LIMIT final cy 1 3",
+      "LIMIT final di 1 2",
+    ])
+    scenario()
+  })
+}
+
+test "a limit is two lengths in whole or half laps, for a rider on the team" {
+  with_limits(() => {
+    before = ask("SHOW final")
+    for figures in ["3 2", "0 2", "1.25 2", "1 2.2", "1 40.5", "-1 2", "2", "", "1 2 3", "none 2"] {
+      expect ask("LIMIT final ann {figures}").starts_with("ERR usage ")
+    }
+
+    expect ask("LIMIT final zoe 1 2") == "ERR missing the team has no rider called zoe"
+    expect ask("SHOW final") == before
+    run(["LIMIT final ann 0.5 40", "LIMIT final bo 2 2"])
+    expect ask("SHOW final").lines()[4..7]
+      == ["rider di 370 W 20 kJ 85 kg 0.2 m2", "limit ann 0.5 40", "limit bo 2 2"]
+  })
+}
+
+test "a limit stays with its rider, and goes with them" {
+  with_limits(() => {
+    run([
+      "ORDER final di cy bo ann",
+      "RIDER final ann 385 28",
+      "LIMIT final bo none",
+      "CLONE final s",
+    ])
+    power_loss()
+    start([])
+    expect lines_of(send("later", "SHOW s"), "limit") == ["di 1 2", "cy 1 3", "ann 1.5 2.5"]
+    _ = send("later", "REMOVE s di")
+    expect send("later", "LIMIT s bo 1 1") == "status incomplete, with 3 of 4 riders\nOK"
+    expect send("later", "RIDER s di 370 20").ends_with("\nOK")
+    expect lines_of(send("later", "SHOW s"), "limit") == ["cy 1 3", "bo 1 1", "ann 1.5 2.5"]
+  })
+}
+
+test "a limit can be set until the trial is over" {
+  with_trial(() => {
+    before = ask("LAP final 1 21")
+    expect ask("LIMIT final bo 1 2") == before
+    expect ask("SHOW final").contains("\nlimit bo 1 2\nlap 1 ")
+    run(["DROP final cy", "DROP final di"])
+    expect ask("LIMIT final bo none") == "ERR stage the trial is over"
+  })
+}
+
 test "races are listed and deleted" {
   with_server(() => {
     run(["NEW b", "NEW a", "CLONE a c", "DELETE b"])
@@ -661,7 +720,7 @@ test "a change that races with a deletion doesn't bring the race back" {
 
 test "HELP lists the commands, and QUIT closes the connection" {
   with_server(() => {
-    expect lines_of(ask("help"), "help").size == 20
+    expect lines_of(ask("help"), "help").size == 21
     reply = write_bytes("coach", "QUIT\nNEW a\n", 1s)
     expect reply.bytes() == "OK\n" and reply.is_closed()
   })

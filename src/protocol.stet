@@ -2,7 +2,7 @@
 import ./name { Name }
 import ./race { NamedTurn }
 import ./refusal { Refusal }
-import ./rider { Entry, Joules, Kilograms, SquareCentimetres, Watts }
+import ./rider { Entry, Joules, Kilograms, Limit, SquareCentimetres, Watts }
 import ./rotation { HalfLaps }
 import ./track { KilometresPerHour, Laps, Metres, Speed, Track }
 
@@ -22,6 +22,7 @@ pub type Command =
   | enter_rider(Entry)
   | remove_rider(Name)
   | set_order([Name; 4])
+  | set_limit(Name, Limit?)
   | set_pace(List<Speed>)
   | set_turns(List<NamedTurn>)
   | adopt
@@ -36,6 +37,7 @@ table Verb | arguments: Str                 | purpose: Str {
   rider    | "race name watts kJ [kg [m2]]" | "add a rider, or correct one"
   remove   | "race name"                    | "take a rider off the team"
   order    | "race name name name name"     | "set the starting order"
+  limit    | "race name shortest longest"   | "limit a rider's turns, or lift that with none"
   pace     | "race km/h..."                 | "set the lap speeds, and repeat the last"
   turns    | "race [out] name:laps..."      | "set the turns, with out where the leader leaves"
   suggest  | "race"                         | "look for better turns"
@@ -92,6 +94,9 @@ fn parse_command(verb: Verb, words: [Str]) -> Command {
     (:remove, [name]) => :remove_rider(parse_name(name))
     (:order, [a, b, c, d]) =>
       :set_order([parse_name(a), parse_name(b), parse_name(c), parse_name(d)])
+    (:limit, [name, "none"]) => :set_limit(parse_name(name), none)
+    (:limit, [name, shortest, longest]) =>
+      :set_limit(parse_name(name), parse_limit(shortest, longest))
     (:pace, [_, ..]) => :set_pace(words.map(word => parse_speed(word)))
     (:turns, [_, ..]) => :set_turns(parse_turns(words))
     (:adopt, []) => :adopt
@@ -151,6 +156,17 @@ fn read_mass(word: Str) -> Kilograms? { Kilograms.of(try word.parse_digits(10)) 
 
 fn read_drag_area(word: Str) -> SquareCentimetres? {
   SquareCentimetres.of((try TenThousandths.read(word)).units)
+}
+
+fn parse_limit(shortest: Str, longest: Str) -> Limit {
+  read_limit(shortest, longest)
+    else fail Refusal(:usage, "a limit is 0.5 to 40 whole or half laps, with the shortest first")
+}
+
+fn read_limit(shortest_word: Str, longest_word: Str) -> Limit? {
+  shortest = try read_halves(shortest_word)
+  longest = try read_halves(longest_word)
+  if shortest <= longest { Limit { shortest, longest } } else { none }
 }
 
 fn parse_speed(word: Str) -> Speed {

@@ -20,6 +20,7 @@ test "a number that's huge or oddly written is refused" {
     "PACE r #",
     "TURNS r a:#",
     "LAP r 1 #",
+    "LIMIT r a 1 #",
   )
   expect parse(line.replace("#", number)) fails Refusal { kind: :usage, .. }
 }

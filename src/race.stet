@@ -5,7 +5,7 @@ import ./forecast { Energies, Plan, Situation }
 import ./line { Line, RiderId, team_size }
 import ./name { Name }
 import ./refusal { Refusal }
-import ./rider { Entry, Rider }
+import ./rider { Entry, Limit, Rider }
 import ./rotation { Half, HalfLaps, Rotation, Turn }
 import ./suggest
 import ./track { LapTime, Speed, Track }
@@ -90,7 +90,7 @@ pub type Race {
   }
 
   // **History.** Nothing changes a lap that has been ridden, a drop, or who the riders of a trial
-  // are.
+  // are. Only LIMIT changes anything about them.
   claim every method {
     @ridden.size >= old @ridden.size and @ridden[..old @ridden.size] == old @ridden
   }
@@ -100,7 +100,12 @@ pub type Race {
   }
   claim every method { (old @drops).is_prefix_of(@drops) }
   claim every method {
-    if old @has_started() { @has_started() and @riders == old @riders }
+    if old @has_started() {
+      @has_started() and rider.are_same_but_for_limits(@riders, old @riders)
+    }
+  }
+  claim every method except [set_limit] {
+    if old @has_started() { @riders == old @riders }
   }
 
   // **Reserves.** Laps are added one at a time, each with what the model says that it left a rider.
@@ -161,7 +166,8 @@ pub fn Race.fresh_copy(self) -> Race {
 pub fn Race.carries_on_from(self, earlier: Race) -> Bool {
   @ridden.first_items(earlier.ridden.size) == earlier.ridden
     and @drops.first_items(earlier.drops.size) == earlier.drops
-    and (not earlier.has_started() or (@has_started() and @riders == earlier.riders))
+    and (not earlier.has_started()
+      or (@has_started() and rider.are_same_but_for_limits(@riders, earlier.riders)))
 }
 
 // The first of the laps left that has another leader or pull-out than it had in an earlier version
@@ -271,6 +277,7 @@ pub fn Race.enter_rider(edit self, entry: Entry) {
       reserve: entry.reserve,
       mass: entry.mass else was?.mass else 85,
       drag_area: entry.drag_area else was?.drag_area else 2_000,
+      limit: was?.limit,
     }
   }
 
@@ -310,6 +317,22 @@ pub fn Race.set_order(edit self, names: [Name; team_size]) {
   for name in names { ordered.push(@riders[@rider_id(name)]) }
   @withdraw_approval()
   @riders = ordered
+}
+
+// Sets or lifts the limit on a rider's turns.
+pub fn Race.set_limit(edit self, name: Name, limit: Limit?) {
+  claim succeeds == (not old @is_over() and (old @riders).any(each => each.name == name))
+  claim @plan == old @plan
+  claim if succeeds {
+    @stage is not :signed_off
+      and @riders
+        == (old @riders).map(each => if each.name == name { Rider { ..each, limit } } else { each })
+  }
+
+  @check_not_over()
+  id = @rider_id(name)
+  @withdraw_approval()
+  @riders[id].limit = limit
 }
 
 // ## The plan

@@ -15,6 +15,7 @@ type TenThousandths = Decimal(4)
 pub fn show(name: Name, race: Race) -> Text {
   var out = "race {name} {race.track.metres} m {race.track.laps} laps\n"
   for rider in race.riders { out.add(rider_line(rider)) }
+  for rider in race.riders { out.add(limit_line(rider)) }
   for index, lap in race.ridden { out.add(lap_line(race, index + 1, lap)) }
   for lost in race.drops {
     out.add(
@@ -164,6 +165,11 @@ fn rider_line(rider: Rider) -> Text {
   reserve = Thousandths.units(rider.reserve).text().without_trailing_zeros()
   drag_area = TenThousandths.units(rider.drag_area).text().without_trailing_zeros()
   "rider {rider.name} {rider.power} W {reserve} kJ {rider.mass} kg {drag_area} m2\n"
+}
+
+fn limit_line(rider: Rider) -> Text {
+  limit = rider.limit else return ""
+  "limit {rider.name} {track.laps_text(limit.shortest)} {track.laps_text(limit.longest)}\n"
 }
 
 fn pace_line(race: Race) -> Text {

@@ -1,3 +1,4 @@
+import ./rider
 import ./samples
 import ./track { Track }
 
@@ -46,4 +47,13 @@ test "a trial can't be saved over by a draft, or by another team's trial" {
   reordered.approve()
   reordered.start()
   expect not is_allowed(trial(), trial().fresh_copy()) and not is_allowed(trial(), reordered)
+}
+
+test "a trial's limits can change, but not its riders' figures" {
+  var limited = trial(), stronger = trial().fresh_copy()
+  limited.set_limit("bo", rider.Limit { shortest: 2, longest: 4 })
+  stronger.enter_rider(rider.Entry { name: "bo", power: 401, reserve: 24_000 })
+  stronger.approve()
+  stronger.start()
+  expect is_allowed(trial(), limited) and not is_allowed(trial(), stronger)
 }
