@@ -14,6 +14,7 @@ pub data Situation {
   riders: [Rider; team_size],
   reserves: Energies,
   last_lap: LapTime?,  // None at the standing start.
+  led: Size = 0,       // The half laps that the rider at the front has already led in this turn.
 }
 
 // A time for each lap that's left, and who leads each half of it.

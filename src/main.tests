@@ -700,6 +700,72 @@ test "a limit can be set until the trial is over" {
   })
 }
 
+const unlimited_turns = "ann:0.5 bo:3 cy:4 di:1.5 ann:4.5 out bo:1 cy:1.5"
+
+test "turns that break a limit are accepted and listed, but never approved" {
+  with_limits(() => {
+    run(["PACE final 43 62.2"])
+    reply = ask("TURNS final {unlimited_turns}")
+    expect lines_of(reply, "runs-out").is_empty()
+    expect reply.contains("\nbreaks-limit ann:0.5 bo:3 cy:4 ann:4.5\nfinish ")
+    expect ask("SHOW final").ends_with(reply)
+    expect ask("APPROVE final") == "ERR limit a turn is outside its rider's limits"
+    expect ask("PACE final 43 66").contains(" m\nbreaks-limit ")
+    expect ask("APPROVE final") == "ERR reserve a rider would run out"
+
+    eased = ask("EASE final")
+    expect lines_of(eased, "turns") == [unlimited_turns] and lines_of(eased, "runs-out").is_empty()
+    expect ask("APPROVE final").starts_with("ERR limit ")
+  })
+}
+
+test "the last turn may be under the shortest, but not over the longest" {
+  with_limits(() => {
+    reply = ask("TURNS final ann:2 bo:2 cy:3 di:2 ann:2.5 bo:2 cy:2 di:0.5")
+    expect lines_of(reply, "breaks-limit").is_empty()
+    run(["APPROVE final"])
+    too_long = ask("TURNS final ann:2 bo:2 cy:2 di:2 ann:2 bo:2 cy:1.5 di:2.5")
+    expect lines_of(too_long, "breaks-limit") == ["di:2.5"]
+  })
+}
+
+// The first lap of that draft has been ridden on schedule.
+fn with_limited_trial(scenario: fn()) {
+  with_limits(() => {
+    run(["APPROVE final", "START final", "LAP final 1 20.93"])
+    scenario()
+  })
+}
+
+test "a leader who is past their longest may change at once, but not stay on" {
+  with_limited_trial(() => {
+    ride_on_schedule(2)
+    reply = ask("LAP final 3 15.254 ann:1")
+    expect lines_of(reply, "turns") == ["bo:1 cy:2 di:2 ann:2 bo:2 cy:2 di:2"]
+    expect lines_of(reply, "breaks-limit").is_empty() and lines_of(reply, "revised").is_empty()
+    expect lines_of(reply, "status") == ["approved, riding lap 4"]
+
+    longer = ask("TURNS final ann:0.5 bo:1 cy:1.5 di:2 ann:2 bo:2 cy:2 di:2")
+    expect lines_of(longer, "breaks-limit") == ["ann:3.5"]
+    expect lines_of(longer, "status") == ["unapproved, riding lap 4"]
+  })
+}
+
+test "a leader who is under their shortest has to stay on" {
+  with_limited_trial(() => {
+    turns = each("bo:2 cy:2 di:2 ann:2 bo:2 cy:3 di:2", "out bo:2 cy:3 di:2 bo:2 cy:3 di:1 bo:2")
+    expect lines_of(ask("TURNS final {turns}"), "breaks-limit") == ["ann:1"]
+  })
+}
+
+test "an approval that races with a tighter limit never covers it" {
+  with_limits(() => {
+    requests = ["APPROVE final", "LIMIT final cy 1 1.5"]
+    _ = simulate(only: [], () => tasks.map(requests, request => send(request, request)))
+    expect status() == "draft"
+  })
+}
+
 test "races are listed and deleted" {
   with_server(() => {
     run(["NEW b", "NEW a", "CLONE a c", "DELETE b"])

@@ -2,6 +2,7 @@
 import server/store
 import ./effort
 import ./forecast { Energies, Plan, Situation }
+import ./limits
 import ./line { Line, RiderId, team_size }
 import ./name { Name }
 import ./refusal { Refusal }
@@ -233,6 +234,8 @@ pub fn Race.situation(self) -> Situation {
       and every id in 0..team_size { result.reserves[id] == max(lap.reserves[1][id], 0) }
   }
 
+  claim result.led == led_at_end(@ridden, @plan.rotation.start.order[0])
+
   riders = [@riders[0], @riders[1], @riders[2], @riders[3]]
   var reserves = [0; team_size]
   for id, rider in riders {
@@ -244,7 +247,27 @@ pub fn Race.situation(self) -> Situation {
     }
   }
 
-  Situation { track: @track, riders, reserves, last_lap: @ridden.last()?.time }
+  Situation { track: @track, riders, reserves, last_lap: @ridden.last()?.time, led: @led_so_far() }
+}
+
+// How many of the last half laps this rider led, without a break.
+spec fn led_at_end(ridden: [Lap], id: RiderId) -> Int {
+  lap = ridden.last() else return 0
+  if lap.rotation.halves[1].line.order[0] != id { return 0 }
+  if lap.rotation.halves[0].line.order[0] != id { return 1 }
+  led_at_end(ridden[..ridden.size - 1], id) + 2
+}
+
+fn Race.led_so_far(self) -> Size {
+  leader = @plan.rotation.start.leader()
+  var led = 0
+  for lap in @ridden {
+    for half in lap.rotation.halves {
+      led = if half.line.leader() == leader { led + 1 } else { 0 }
+    }
+  }
+
+  led
 }
 
 pub fn Race.rider_id(self, name: Name) -> RiderId {
@@ -459,12 +482,17 @@ pub fn Race.approve(edit self) {
   claim succeeds
     == (not old @has_started()
       and old @has_team()
-      and forecast.nobody_runs_out(old @situation(), old @plan))
+      and forecast.nobody_runs_out(old @situation(), old @plan)
+      and limits.are_kept(old @situation(), old @plan.rotation))
   claim if succeeds { @is_approved() and @plan == old @plan }
 
   @check_not_started()
   @check_team()
   if not forecast.holds(@situation(), @plan) { fail Refusal(:reserve, "a rider would run out") }
+  if not limits.allow(@situation(), @plan.rotation) {
+    fail Refusal(:limit, "a turn is outside its rider's limits")
+  }
+
   @stage = :signed_off
 }
 
@@ -472,22 +500,30 @@ fn Race.withdraw_approval(edit self) {
   if @stage is :signed_off { @stage = :drafting }
 }
 
-// In a trial there's no time to ask the coach, so the plan is approved whenever it holds. The
-// forecast is made afresh, so a saved plan isn't taken on trust if the model has changed.
+// In a trial there's no time to ask the coach, so the plan is approved whenever it holds and is
+// within the limits. The forecast is made afresh, so a saved plan isn't taken on trust if the model
+// has changed.
 pub fn Race.is_approved(self) -> Bool {
   // **Reserves.** An approved plan never takes a modeled reserve below zero.
   claim if result {
     @has_team() and forecast.nobody_runs_out(@situation(), @plan)
   }
 
-  // A draft is never approved without the coach, and a trial's plan always is if it holds.
+  // **Limits.** Nor does it have a turn outside its rider's limits.
+  claim if result { limits.are_kept(@situation(), @plan.rotation) }
+
+  // A draft is never approved without the coach, and a trial's plan always is if it meets both.
   claim if @stage is :signed_off | :riding {
-    result == forecast.nobody_runs_out(@situation(), @plan)
+    result
+      == (forecast.nobody_runs_out(@situation(), @plan)
+        and limits.are_kept(@situation(), @plan.rotation))
   } else {
     not result
   }
 
-  (@stage is :signed_off | :riding) and forecast.holds(@situation(), @plan)
+  (@stage is :signed_off | :riding)
+    and forecast.holds(@situation(), @plan)
+    and limits.allow(@situation(), @plan.rotation)
 }
 
 // ## Trials

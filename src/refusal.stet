@@ -9,6 +9,7 @@ pub type Kind =
   | distance    // The laps or the turns don't add up to the distance that's left.
   | rotation    // The turns are out of order, or leave fewer than three riders.
   | reserve     // A rider would run out.
+  | limit       // A turn is outside its rider's limits.
   | stage       // The command doesn't apply before, during or after a trial.
   | lap         // That isn't the next lap.
   | full        // There's no room for another race or rider.

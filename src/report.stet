@@ -1,6 +1,7 @@
 // The lines that a coach reads. Each begins with a word in lower case that says what it holds.
 import unicode
 import ./forecast { Energies }
+import ./limits
 import ./line { Line }
 import ./name { Name }
 import ./race { Lap, Race }
@@ -95,7 +96,14 @@ fn forecast_lines(race: Race) -> Text {
     )
   }
 
-  out + finish_line(race)
+  out + breaks_limit_line(race) + finish_line(race)
+}
+
+fn breaks_limit_line(race: Race) -> Text {
+  breaches = limits.breaches(race.situation(), race.plan.rotation)
+  if breaches.is_empty() { return "" }
+  words = breaches.map(turn => "{race.riders[turn.rider].name}:{track.laps_text(turn.halves)}")
+  "breaks-limit {words.join(" ")}\n"
 }
 
 fn finish_line(race: Race) -> Text {

@@ -42,6 +42,16 @@ pub fn Rider.corrected_by(self, entry: Entry) -> Rider {
   }
 }
 
+pub fn Rider.may_lead_for(self, halves: Int) -> Bool {
+  limit = @limit else return true
+  halves <= limit.longest
+}
+
+pub fn Rider.may_give_way_after(self, halves: Int) -> Bool {
+  limit = @limit else return true
+  halves >= limit.shortest
+}
+
 // Whether two teams differ in nothing but their limits.
 pub fn are_same_but_for_limits(a: [Rider], b: [Rider]) -> Bool {
   a.map(rider => Rider { ..rider, limit: none }) == b.map(rider => Rider { ..rider, limit: none })
