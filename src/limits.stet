@@ -72,3 +72,27 @@ pub fn allow(now: Situation, turns: Rotation) -> Bool {
 
   breaches(now, turns).is_empty()
 }
+
+// The same changeovers where the limits allow them. Otherwise the leader stays on until their
+// shortest, or swings off at their longest. So there are always turns within the limits.
+pub fn mended(now: Situation, turns: Rotation) -> Rotation {
+  require turns.start.has_led or now.led == 0
+  claim result.start == turns.start and result.halves.size == turns.halves.size
+  claim are_kept(now, result)
+
+  if allow(now, turns) { return turns }
+  var kept = Rotation(copy turns.start), led: Int = now.led
+  for half in turns.halves {
+    leader = now.riders[kept.last_line().leader()]
+    has_changed = if leader.may_give_way_after(led) and half.change is not :stay {
+      kept.push(half.change) or kept.push(:swing)
+    } else {
+      not leader.may_lead_for(led + 1) and kept.push(:swing)
+    }
+
+    if not has_changed { _ = kept.push(:stay) }
+    led = if has_changed { 1 } else { led + 1 }
+  }
+
+  kept
+}

@@ -758,6 +758,50 @@ test "a leader who is under their shortest has to stay on" {
   })
 }
 
+test "turns within the limits are suggested, even if someone then runs out" {
+  with_limits(() => {
+    run(["PACE final 43 62.2", "TURNS final {unlimited_turns}"])
+    suggestion = ask("SUGGEST final")
+    expect lines_of(suggestion, "gain")[0].starts_with("-")
+    adopted = ask("ADOPT final")
+    expect lines_of(adopted, "turns") == lines_of(suggestion, "turns")
+    expect lines_of(adopted, "breaks-limit").is_empty()
+    expect not lines_of(adopted, "runs-out").is_empty()
+  })
+}
+
+test "a lap revises turns that would now keep the leader on for too long" {
+  with_limited_trial(() => {
+    reply = ask("LAP final 2 14.5 bo:1")
+    first = lines_of(reply, "turns")[0].words().list()[0]
+    expect first is "bo:0.5" | "bo:1" or not first.starts_with("bo:")
+    expect lines_of(reply, "breaks-limit").is_empty() and lines_of(reply, "revised").size == 1
+    expect lines_of(reply, "status") == ["approved, riding lap 3"]
+  })
+}
+
+test "a tighter limit leaves a trial's turns alone, until a lap revises them" {
+  with_limited_trial(() => {
+    ride_on_schedule(2)
+    limited = ask("LIMIT final cy 1 1.5")
+    expect lines_of(limited, "turns") == ["bo:2 cy:2 di:2 ann:2 bo:2 cy:2 di:2"]
+    expect lines_of(limited, "breaks-limit") == ["cy:2 cy:2"]
+    expect lines_of(limited, "status") == ["unapproved, riding lap 3"]
+
+    reply = ask("LAP final 3 15.254")
+    expect lines_of(reply, "breaks-limit").is_empty() and lines_of(reply, "revised").size == 1
+    expect lines_of(reply, "status") == ["approved, riding lap 4"]
+  })
+}
+
+test "a leader who is dropped under their shortest breaks nothing" {
+  with_limited_trial(() => {
+    reply = ask("DROP final ann")
+    expect lines_of(reply, "turns")[0].starts_with("bo:")
+    expect lines_of(reply, "breaks-limit").is_empty()
+  })
+}
+
 test "an approval that races with a tighter limit never covers it" {
   with_limits(() => {
     requests = ["APPROVE final", "LIMIT final cy 1 1.5"]

@@ -270,6 +270,10 @@ fn Race.led_so_far(self) -> Size {
   led
 }
 
+pub spec fn Race.is_within_limits(self) -> Bool {
+  @riders.size == 4 and limits.are_kept(@situation(), @plan.rotation)
+}
+
 pub fn Race.rider_id(self, name: Name) -> RiderId {
   @riders.find_where(rider => rider.name == name)
     else fail Refusal(:missing, "the team has no rider called {name}")
@@ -394,11 +398,14 @@ pub fn Race.set_turns(edit self, turns: [NamedTurn]) {
 pub fn Race.adopt_suggestion(edit self) {
   claim succeeds == (old self).can_plan()
 
-  // **Suggestions.** At the same pace, the tightest reserve is no tighter.
+  // **Suggestions.** At the same pace, the turns are within the limits. If the old ones were too,
+  // the tightest reserve is no tighter.
   claim if succeeds {
-    @plan.pace == old @plan.pace
-      and @situation() == old @situation()
-      and forecast.margin(@situation(), @plan) >= forecast.margin(old @situation(), old @plan)
+    @plan.pace == old @plan.pace and @situation() == old @situation() and @is_within_limits()
+  }
+
+  claim if succeeds and (old self).is_within_limits() {
+    forecast.margin(@situation(), @plan) >= forecast.margin(old @situation(), old @plan)
   }
 
   @check_can_plan()
@@ -483,7 +490,7 @@ pub fn Race.approve(edit self) {
     == (not old @has_started()
       and old @has_team()
       and forecast.nobody_runs_out(old @situation(), old @plan)
-      and limits.are_kept(old @situation(), old @plan.rotation))
+      and (old self).is_within_limits())
   claim if succeeds { @is_approved() and @plan == old @plan }
 
   @check_not_started()
@@ -510,13 +517,11 @@ pub fn Race.is_approved(self) -> Bool {
   }
 
   // **Limits.** Nor does it have a turn outside its rider's limits.
-  claim if result { limits.are_kept(@situation(), @plan.rotation) }
+  claim if result { @is_within_limits() }
 
   // A draft is never approved without the coach, and a trial's plan always is if it meets both.
   claim if @stage is :signed_off | :riding {
-    result
-      == (forecast.nobody_runs_out(@situation(), @plan)
-        and limits.are_kept(@situation(), @plan.rotation))
+    result == (forecast.nobody_runs_out(@situation(), @plan) and @is_within_limits())
   } else {
     not result
   }
@@ -548,12 +553,13 @@ fn Race.check_riding(self) {
 }
 
 // **The coach's turns.** If there's any way to ride these leaders and pull-outs from where the team
-// is now, and nobody would run out, then that's the plan.
+// is now, within the limits and with nobody running out, then that's the plan.
 spec fn Race.keeps_if_they_hold(self, planned: [Half]) -> Bool {
   every same: Plan {
     if same.pace == @plan.pace
         and same.rotation.start == @plan.rotation.start
         and rotation.leads(same.rotation.halves) == rotation.leads(planned)
+        and limits.are_kept(@situation(), same.rotation)
         and forecast.nobody_runs_out(@situation(), same) {
       @plan == same
     }
@@ -593,12 +599,14 @@ pub fn Race.record_lap(edit self, number: Int, milliseconds: Int, turns: [NamedT
     }
   }
 
-  claim if succeeds { @keeps_if_they_hold((old @plan.rotation.halves)[2..]) }
+  claim if succeeds {
+    @keeps_if_they_hold((old @plan.rotation.halves)[2..]) and @is_within_limits()
+  }
 
   // **The harm.** A team that rides a lap just as it was approved isn't then told that it can't
   // finish, by a slip in carrying the reserves over or by the revised turns.
   claim if succeeds and turns.is_empty() and milliseconds == (old @plan.pace)[0] {
-    if forecast.nobody_runs_out(old @situation(), old @plan) {
+    if forecast.nobody_runs_out(old @situation(), old @plan) and (old self).is_within_limits() {
       forecast.nobody_runs_out(@situation(), @plan)
     }
   }
@@ -668,7 +676,9 @@ pub fn Race.drop_rider(edit self, name: Name) {
       and @plan.pace == old @plan.pace
   }
 
-  claim if succeeds and @stage is :riding { @keeps_if_they_hold(old @plan.rotation.halves) }
+  claim if succeeds and @stage is :riding {
+    @keeps_if_they_hold(old @plan.rotation.halves) and @is_within_limits()
+  }
 
   // **No skipped turn.** If the leader is lost, the rider behind leads the next half lap.
   claim if succeeds and @stage is :riding {

@@ -1,5 +1,6 @@
 // Improves on the plan that the coach has, by its turns or by its pace.
 import ./forecast { Plan, Situation }
+import ./limits
 import ./line
 import ./rotation { Half }
 import ./search { Aim }
@@ -28,18 +29,27 @@ fn rounds_for_revision(laps_left: Size) -> List<Round> {
 const easing_step = 10  // In milliseconds a lap.
 
 // The same pace, with the turns that leave the most to the rider who is left with least. A tie is
-// settled by the next rider, and so on. The plan is kept unless another is strictly better.
+// settled by the next rider, and so on. A plan that's within the limits is kept unless another is
+// strictly better.
 pub fn better_turns(now: Situation, plan: Plan, rounds: [Round] = all_rounds) -> Plan {
   claim result.pace == plan.pace and result.rotation.start == plan.rotation.start
 
-  // **Suggestions.** The tightest reserve is never tighter than it was.
-  claim if not plan.pace.is_empty() { forecast.margin(now, result) >= forecast.margin(now, plan) }
+  // **Limits.** The turns are within them, even if someone then runs out.
+  claim limits.are_kept(now, result.rotation)
 
-  // **The harm.** Taking a suggestion never makes someone run out in a plan that held.
-  claim if forecast.nobody_runs_out(now, plan) { forecast.nobody_runs_out(now, result) }
+  // **Suggestions.** If the old turns were too, the tightest reserve is no tighter than it was.
+  spec was_within_limits = limits.are_kept(now, plan.rotation)
+  claim if was_within_limits and not plan.pace.is_empty() {
+    forecast.margin(now, result) >= forecast.margin(now, plan)
+  }
+
+  // **The harm.** Taking a suggestion never makes someone run out in a plan fit to approve.
+  claim if was_within_limits and forecast.nobody_runs_out(now, plan) {
+    forecast.nobody_runs_out(now, result)
+  }
 
   if plan.pace.is_empty() { return plan }
-  var best = copy plan
+  var best = Plan { pace: copy plan.pace, rotation: limits.mended(now, plan.rotation) }
   for round in rounds {
     invariant best.pace == plan.pace and best.rotation.start == plan.rotation.start
 
@@ -52,7 +62,7 @@ pub fn better_turns(now: Situation, plan: Plan, rounds: [Round] = all_rounds) ->
     rotation =
       search.best_rotation(now, plan.pace, plan.rotation.start, floor, width, aim) else continue
     found = Plan { pace: copy plan.pace, rotation }
-    if score(now, found) > score(now, best) { best = found }
+    if limits.allow(now, found.rotation) and score(now, found) > score(now, best) { best = found }
   }
 
   proof no_tighter_still_holds(now, plan, best)
@@ -65,7 +75,7 @@ pub fn revised(now: Situation, carried: Plan, planned: [Half]) -> Plan {
   require planned.size == carried.rotation.halves.size
 
   is_same = carried.rotation.first_difference(planned) is none
-  if is_same and forecast.holds(now, carried) {
+  if is_same and forecast.holds(now, carried) and limits.allow(now, carried.rotation) {
     carried
   } else {
     better_turns(now, carried, rounds_for_revision(carried.pace.size))

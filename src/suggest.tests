@@ -2,20 +2,24 @@ import random
 import ./effort
 import ./forecast { Energies }
 import ./line { Change, Line }
-import ./rider { Joules, Rider, Watts }
+import ./rider { Joules, Limit, Rider, Watts }
 import ./rotation { Rotation }
 import ./samples
 import ./track { LapTime }
 
-// Tries every way to finish `rotation`, and returns the best score.
+// Tries every way to finish `rotation` within the limits, and returns the best score.
 fn best_of_all(now: Situation, pace: List<LapTime>, rotation: Rotation) -> (Int, List<Int>) {
   if rotation.halves.size == 2 * pace.size { return score(now, Plan { pace, rotation }) }
   scores = Change.all.filter_map(change => {
     var longer = copy rotation
-    if longer.push(change) { best_of_all(now, pace, longer) } else { none }
+    if longer.push(change) and limits.allow(now, longer) {
+      best_of_all(now, pace, longer)
+    } else {
+      none
+    }
   })
 
-  scores.max() else panic("the leader can always stay")
+  scores.max() else panic("the leader can always stay or swing off")
 }
 
 fn random_team(edit rng: random.Rng, laps: track.Laps) -> Situation {
@@ -56,6 +60,7 @@ test "over three laps, no turns are better than the suggested ones" (
   pace: [LapTime; 3],
   last_lap: LapTime?,
   before: [Change; 2],
+  led: rotation.HalfLaps,
 ) {
   var now = Situation { ..samples.at_start(16), riders, last_lap }
   for id in 0..4 {
@@ -65,6 +70,7 @@ test "over three laps, no turns are better than the suggested ones" (
   var earlier = Rotation(line.starting())
   for change in before { _ = earlier.push(change) }
   start = earlier.last_line()
+  now.led = if start.has_led { led } else { 0 }
   draft = Plan {
     pace: copy pace[..],
     rotation: rotation.of_turns(start, [rotation.Turn { rider: start.leader(), halves: 6 }], 6),
@@ -81,6 +87,25 @@ test "over six laps, the suggestion has the best margin of all turns" {
   expect forecast.margin(now, better_turns(now, draft)) == best.0
 }
 
+// Most riders get a shortest of up to two laps, and a longest of up to three laps more.
+fn set_limits(edit now: Situation, edit rng: random.Rng) {
+  for edit rider in now.riders {
+    shortest = 1 + rng.below(4)
+    if rng.below(5) > 0 {
+      rider.limit = Limit { shortest, longest: shortest + rng.below(7) }
+    }
+  }
+}
+
+test "over six laps, the suggestion has the best margin of all turns within the limits" {
+  var rng = random.new(each(0..20))
+  var now = random_team(edit rng, 6)
+  set_limits(edit now, edit rng)
+  suggested = better_turns(now, samples.plan(samples.pace(6, 13_500), [12]))
+  best = best_of_all(now, suggested.pace, Rotation(line.starting()))
+  expect limits.allow(now, suggested.rotation) and forecast.margin(now, suggested) == best.0
+}
+
 test "over 4,000 m, a much wider search gains less than 250 J" {
   var rng = random.new(each(0..5))
   now = random_team(edit rng, 16)
@@ -90,15 +115,26 @@ test "over 4,000 m, a much wider search gains less than 250 J" {
     is none
 }
 
-// Whether any turns at all hold. It follows every way to ride each half lap, and only forgets one
-// if another leaves the same order and no rider in it with less.
+// Whether any turns within the limits hold. It follows every way to ride each half lap, and only
+// forgets one if another leaves the same order, the same time at the front for a leader who has a
+// limit, and no rider in it with less.
 fn can_hold(now: Situation, pace: [LapTime]) -> Bool {
-  var ways = Map<Line, List<Energies>>.of_pairs([(line.starting(), [now.reserves])])
+  var ways = Map<(Line, Int), List<Energies>>.of_pairs([((line.starting(), 0), [now.reserves])])
   for at in 0..2 * pace.size {
-    var next = Map<Line, List<Energies>>()
-    for before, teams in ways {
+    var next = Map<(Line, Int), List<Energies>>()
+    for (before, led), teams in ways {
       for change in Change.all {
         half = Half { change, line: before.after(change) else continue }
+        if change is not :stay and led < (now.riders[before.leader()].limit?.shortest else 0) {
+          continue
+        }
+
+        var spell = 0
+        if now.riders[half.line.leader()].limit is some(limit) {
+          spell = if change is :stay { led + 1 } else { 1 }
+          if spell > limit.longest { continue }
+        }
+
         excesses = List.filled_by(4, id => now.excess(pace, at, half, id))
         for team in teams {
           var left = [0; 4]
@@ -107,7 +143,7 @@ fn can_hold(now: Situation, pace: [LapTime]) -> Bool {
           }
 
           if half.line.order.all(id => left[id] >= 0) {
-            next.get_or_insert(half.line, []).push(left)
+            next.get_or_insert((half.line, spell), []).push(left)
           }
         }
       }
@@ -150,7 +186,8 @@ fn suggested_at(now: Situation, flying: LapTime) -> Plan {
 test "where the suggestion for an uneven team just falls short, no turns hold" {
   set_time_limit(120s)
   var rng = random.new(each(0..12))
-  now = uneven_team(edit rng)
+  var now = uneven_team(edit rng)
+  if each(false, true) { set_limits(edit now, edit rng) }
   var too_fast: LapTime = 13_000, held: LapTime = 18_000
   while held - too_fast > 5 {
     middle = (too_fast + held) / 2
