@@ -8,6 +8,8 @@ type Who = ann | bo | cy | di
 type Hundredths = Int where 1_250 <= it <= 2_200
 type Kmh = Int where 50 <= it <= 75
 
+type Halves = Int where 1 <= it <= 4
+
 type Move = stay | swing | out
 
 type Step =
@@ -17,6 +19,8 @@ type Step =
   | turns([Move; 2 * laps])
   | drop(Who)
   | pace(Kmh)
+  | limit(Who, shortest: Halves, longest: Halves)
+  | lift(Who)
   | ease
   | adopt
 
@@ -93,6 +97,24 @@ fn Model.after(take self, turns: [Text]) -> Model? {
   self
 }
 
+// The turns that break a limit, as a reply lists them. The first `ridden` half laps have happened,
+// and `front` is the rider whom they, and any drop since, have left in the lead.
+fn Model.breaches(self, limits: Map<Text, (Int, Int)>, ridden: Int, front: Str) -> List<Text> {
+  var words = List<Text>(), end = 0
+  for turn in @halves.chunks_by(half => half.order[0][..]) {
+    name = turn[0].order[0]
+    end += turn.size
+    (shortest, longest) = limits.get(name) else continue
+    is_short = turn.size < shortest
+      and end < 2 * laps
+      and (end > ridden or (end == ridden and name == front))
+    is_long = turn.size > longest and end > ridden
+    if is_short or is_long { words.push("{name}:{F64(turn.size) / 2.0}") }
+  }
+
+  words
+}
+
 fn number(word: Str) -> F64 { word.to_float() else panic("{word} isn't a number") }
 
 fn rider(who: Who) -> Rider {
@@ -160,7 +182,7 @@ fn typed_turns(step: Step, model: Model) -> List<Text> {
     }
     :moved_lap(_, moves) => spell(model.order, moves)
     :turns(moves) => spell(model.order, moves[model.halves.size..])
-    :planned_lap(_) | :drop(_) | :pace(_) | :ease | :adopt => []
+    :planned_lap(_) | :drop(_) | :pace(_) | :limit(..) | :lift(_) | :ease | :adopt => []
   }
 }
 
@@ -190,6 +212,9 @@ fn request_for(step: Step, lap: Int, turns: [Text]) -> Text {
     :turns(_) => "TURNS r {turns.join(" ")}"
     :drop(who) => "DROP r {who.name}"
     :pace(speed) => "PACE r {speed}"
+    :limit(who, shortest, longest) =>
+      "LIMIT r {who.name} {F64(shortest) / 2.0} {F64(longest) / 2.0}"
+    :lift(who) => "LIMIT r {who.name} none"
     :ease => "EASE r"
     :adopt => "ADOPT r"
   }
@@ -200,10 +225,10 @@ fn leaders(edit race: Race) -> List<Text> {
   words_after(send(edit race, "CHART r") else "", "chart")[1..].map(row => row[2])
 }
 
-// Whether TURNS would take these turns, and nobody would run out.
+// Whether TURNS would take these turns, and they'd be within the limits with nobody running out.
 fn would_hold(take race: Race, turns: [Text]) -> Bool {
   shown = send(edit race, "TURNS r {turns.join(" ")}") else return false
-  words_after(shown, "runs-out").is_empty()
+  words_after(shown, "runs-out").is_empty() and words_after(shown, "breaks-limit").is_empty()
 }
 
 // The line that has to come before the status, if the laps after the first `ridden` have changed.
@@ -227,6 +252,7 @@ test "whatever happens in a trial, what the coach reads keeps the rules" (steps:
   var race = Race(Track { metres: 250 * laps, laps })
   var model = Model {}
   var history = List<List<Text>>(), times = List<F64>()
+  var limits = Map<Text, (Int, Int)>()
   for who in Who.all { race.enter_rider(samples.entry(rider(who))) }
   for line in ["PACE r 43 60", "APPROVE r", "START r"] { expect send(edit race, line) is not none }
 
@@ -234,10 +260,10 @@ test "whatever happens in a trial, what the coach reads keeps the rules" (steps:
     planned = leaders(edit race)
     planned_halves = model.to_finish(edit race).halves
     typed = typed_turns(step, model)
-    is_valid = if step is :drop(who) {
-      model.order.has(who.name)
-    } else {
-      model.after(typed) is not none
+    is_valid = match step {
+      :drop(who) => model.order.has(who.name)
+      :limit(_, shortest, longest) => shortest <= longest
+      else => model.after(typed) is not none
     }
 
     response = send(edit race, request_for(step, history.size + 1, typed))
@@ -264,6 +290,8 @@ test "whatever happens in a trial, what the coach reads keeps the rules" (steps:
         model.order.retain(name => name != who.name)
       }
       :turns(_) => expect ridden == history and words_after(shown, "turns") == [typed]
+      :limit(who, shortest, longest) => limits[who.name] = (shortest, longest)
+      :lift(who) => _ = limits.swap_remove(who.name)
       :pace(_) | :ease | :adopt => expect ridden == history
     }
 
@@ -278,8 +306,14 @@ test "whatever happens in a trial, what the coach reads keeps the rules" (steps:
 
     to_finish = model.to_finish(edit race)
     expect to_finish.halves.size == 2 * laps
+    breaches = to_finish.breaches(limits, model.halves.size, model.order[0])
+    expect words_after(told, "breaks-limit") == if breaches.is_empty() { [] } else { [breaches] }
+    if step is :limit(..) | :lift(_) | :ease { expect to_finish.halves == planned_halves }
+    if step is :adopt { expect breaches.is_empty() }
+
     var revised: Text? = none
     if step is :planned_lap(_) | :led_lap(..) | :moved_lap(..) | :drop(_) {
+      expect breaches.is_empty()
       left = turns_for(planned_halves[model.halves.size..])
       if would_hold(race, left) { expect words_after(shown, "turns") == [left] }
       revised = revised_line(planned_halves, to_finish.halves, history.size)
@@ -297,7 +331,7 @@ test "whatever happens in a trial, what the coach reads keeps the rules" (steps:
 
     ahead = words_after(send(edit race, "CHART r") else "", "chart")[1 + 2 * history.size..]
     goes_negative = ahead.any(row => row.any(cell => cell.starts_with("-") and cell != "-"))
-    expect (status == "approved,") == not goes_negative
+    expect (status == "approved,") == (not goes_negative and breaches.is_empty())
     expect words_after(shown, "runs-out").is_empty() == not goes_negative
   }
 }
