@@ -28,6 +28,7 @@ pub fn apply(take race: Race, command: Command) -> Race {
     :set_turns(turns) => race.set_turns(turns)
     :adopt => race.adopt_suggestion()
     :ease => race.ease()
+    :fastest(spare) => race.adopt_fastest(spare)
     :approve => race.approve()
     :start => race.start()
     :record_lap(number, milliseconds, turns) => race.record_lap(number, milliseconds, turns)

@@ -1,4 +1,5 @@
 // Parses a line into a request, and checks the range of each number in it.
+import ./fastest { Spare }
 import ./name { Name }
 import ./race { NamedTurn }
 import ./refusal { Refusal }
@@ -27,6 +28,7 @@ pub type Command =
   | set_turns(List<NamedTurn>)
   | adopt
   | ease
+  | fastest(Spare)
   | approve
   | start
   | record_lap(number: Int, milliseconds: Int, turns: List<NamedTurn>)
@@ -43,6 +45,7 @@ table Verb | arguments: Str                 | purpose: Str {
   suggest  | "race"                         | "look for better turns"
   adopt    | "race"                         | "take the suggested turns"
   ease     | "race"                         | "slow the pace until the turns hold"
+  fastest  | "race [kJ]"                    | "take the fastest pace and turns that leave that much"
   approve  | "race"                         | "approve a plan in which nobody runs out"
   start    | "race"                         | "begin a trial of the approved plan"
   lap      | "race number seconds [turns]"  | "fix a lap, and revise the turns after it"
@@ -63,6 +66,7 @@ pub fn help() -> Text {
 fn synopsis(verb: Verb) -> Text { "{verb.name.upper_ascii()} {verb.arguments}".trim_end() }
 
 type Tenths = Decimal(1)
+type Hundredths = Decimal(2)
 type Thousandths = Decimal(3)
 type TenThousandths = Decimal(4)
 
@@ -101,6 +105,8 @@ fn parse_command(verb: Verb, words: [Str]) -> Command {
     (:turns, [_, ..]) => :set_turns(parse_turns(words))
     (:adopt, []) => :adopt
     (:ease, []) => :ease
+    (:fastest, []) => :fastest(0)
+    (:fastest, [spare]) => :fastest(parse_spare(spare))
     (:approve, []) => :approve
     (:start, []) => :start
     (:drop, [name]) => :drop_rider(parse_name(name))
@@ -167,6 +173,14 @@ fn read_limit(shortest_word: Str, longest_word: Str) -> Limit? {
   shortest = try read_halves(shortest_word)
   longest = try read_halves(longest_word)
   if shortest <= longest { Limit { shortest, longest } } else { none }
+}
+
+fn parse_spare(word: Str) -> Spare {
+  read_spare(word) else fail Refusal(:usage, "the reserve to leave is 0 to 100 kJ, to two places")
+}
+
+fn read_spare(word: Str) -> Spare? {
+  Spare.of(try (try Hundredths.read(word)).units.checked_mul(10_000))
 }
 
 fn parse_speed(word: Str) -> Speed {

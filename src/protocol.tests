@@ -21,6 +21,7 @@ test "a number that's huge or oddly written is refused" {
     "TURNS r a:#",
     "LAP r 1 #",
     "LIMIT r a 1 #",
+    "FASTEST r #",
   )
   expect parse(line.replace("#", number)) fails Refusal { kind: :usage, .. }
 }

@@ -1,6 +1,7 @@
 // One race, and the rules for changing it. Other modules can't write its fields.
 import server/store
 import ./effort
+import ./fastest { Spare }
 import ./forecast { Energies, Plan, Situation }
 import ./limits
 import ./line { Line, RiderId, team_size }
@@ -424,6 +425,15 @@ pub fn Race.ease(edit self) {
   eased = suggest.eased(@situation(), @plan)
   if eased != @plan { @withdraw_approval() }
   @plan = eased
+}
+
+// Sets the fastest pace at which turns are found that leave each rider `spare`, and those turns.
+pub fn Race.adopt_fastest(edit self, spare: Spare) {
+  @check_can_plan()
+  found = fastest.best_plan(@situation(), @plan, spare)
+    else fail Refusal(:reserve, "no plan was found that leaves every rider that much")
+  if found != @plan { @withdraw_approval() }
+  @plan = found
 }
 
 // Lays the turns out over this many laps, from where the team is now.

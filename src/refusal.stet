@@ -8,7 +8,7 @@ pub type Kind =
   | incomplete  // The team doesn't have four riders yet.
   | distance    // The laps or the turns don't add up to the distance that's left.
   | rotation    // The turns are out of order, or leave fewer than three riders.
-  | reserve     // A rider would run out.
+  | reserve     // A rider would run out, or have less than was asked for.
   | limit       // A turn is outside its rider's limits.
   | stage       // The command doesn't apply before, during or after a trial.
   | lap         // That isn't the next lap.

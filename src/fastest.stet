@@ -1,0 +1,97 @@
+// Looks for the fastest pace, in the shape of the coach's, at which some turns can be ridden.
+import ./forecast { Plan, Situation }
+import ./limits
+import ./search
+import ./track { KilometresPerHour, LapTime, Speed }
+
+// What each rider has to be left with, in millijoules.
+pub type Spare = Int where 0 <= it <= 100_000_000
+
+// A narrow search halves the range of paces. A wide one is slow, and seldom gets much further, so
+// it goes on from there in steps that begin small and double.
+type Pass { width: Size, first_step: Int }
+
+const passes = [Pass { width: 100, first_step: 10_000 }, Pass { width: 1_000, first_step: 1 }]
+
+// Every rider who begins the plan has at least `spare`, now and after each half lap, and every turn
+// is within the limits.
+pub spec fn is_as_asked(now: Situation, plan: Plan, spare: Int) -> Bool {
+  limits.are_kept(now, plan.rotation) and every halves in 0..=plan.rotation.halves.size {
+    every id in plan.rotation.start.order {
+      forecast.modeled_reserve(now, plan, id, halves) >= spare
+    }
+  }
+}
+
+fn will_do(now: Situation, plan: Plan, spare: Spare) -> Bool {
+  require not plan.pace.is_empty()
+  claim result == is_as_asked(now, plan, spare)
+
+  plan.rotation.start.order.all(id => now.reserves[id] >= spare)
+    and forecast.margin(now, plan) >= spare
+    and limits.allow(now, plan.rotation)
+}
+
+// None if it finds no such plan.
+pub fn best_plan(now: Situation, plan: Plan, spare: Spare) -> Plan? {
+  require not plan.pace.is_empty()
+
+  // Amounts are in hundredths of a km/h. `best` adds `reached`.
+  (least, most) = range_to_add(now, plan.pace)
+  var best: Plan? = none, reached = least - 1
+  as_shown = Plan { ..plan, pace: faster_by(now, plan.pace, 0) }
+  if will_do(now, as_shown, spare) {
+    best = as_shown
+    reached = 0
+  }
+
+  for pass in passes {
+    var out_of_reach = most + 1, step = pass.first_step
+    while out_of_reach - reached > 1 {
+      added = reached + min(step, (out_of_reach - reached) / 2)
+      faster = Plan { ..plan, pace: faster_by(now, plan.pace, added) }
+      if with_turns_that_do(now, faster, spare, pass.width) is some(found) {
+        best = found
+        reached = added
+        step *= 2
+      } else {
+        out_of_reach = added
+      }
+    }
+  }
+
+  best
+}
+
+// The same pace, with the coach's turns if they'll do, or else with any that are found.
+fn with_turns_that_do(now: Situation, plan: Plan, spare: Spare, width: Size) -> Plan? {
+  require not plan.pace.is_empty()
+
+  if will_do(now, plan, spare) { return plan }
+  rotation =
+    try search.best_rotation(now, plan.pace, plan.rotation.start, spare, width, :above_floor)
+  found = Plan { pace: copy plan.pace, rotation }
+  if will_do(now, found, spare) { found } else { none }
+}
+
+// The race's first lap keeps its speed, so until it's ridden, changes begin with the lap after it.
+fn first_to_change(now: Situation) -> Size {
+  if now.last_lap is none { 1 } else { 0 }
+}
+
+// The least and the most that keep every lap within 10 to 100 km/h.
+fn range_to_add(now: Situation, pace: [LapTime]) -> (Int, Int) {
+  require not pace.is_empty()
+
+  speeds = pace[first_to_change(now)..].map(time => now.track.speed(time).units)
+  slowest = speeds.min() else return (0, 0)
+  quickest = speeds.max() else return (0, 0)
+  (1_000 - slowest, 10_000 - quickest)
+}
+
+fn faster_by(now: Situation, pace: [LapTime], added: Int) -> List<LapTime> {
+  List.filled_by(pace.size, lap => {
+    change = if lap < first_to_change(now) { 0 } else { added }
+    now.track.lap_time(Speed(now.track.speed(pace[lap]) + KilometresPerHour.units(change)))
+  })
+}
