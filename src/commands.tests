@@ -10,6 +10,8 @@ type Kmh = Int where 50 <= it <= 75
 
 type Halves = Int where 1 <= it <= 4
 
+type Kilojoules = Int where 0 <= it <= 12
+
 type Move = stay | swing | out
 
 type Step =
@@ -23,6 +25,7 @@ type Step =
   | lift(Who)
   | ease
   | adopt
+  | fastest(Kilojoules)
 
 const laps = 5
 
@@ -182,7 +185,14 @@ fn typed_turns(step: Step, model: Model) -> List<Text> {
     }
     :moved_lap(_, moves) => spell(model.order, moves)
     :turns(moves) => spell(model.order, moves[model.halves.size..])
-    :planned_lap(_) | :drop(_) | :pace(_) | :limit(..) | :lift(_) | :ease | :adopt => []
+    :planned_lap(_)
+      | :drop(_)
+      | :pace(_)
+      | :limit(..)
+      | :lift(_)
+      | :ease
+      | :adopt
+      | :fastest(_) => []
   }
 }
 
@@ -217,6 +227,7 @@ fn request_for(step: Step, lap: Int, turns: [Text]) -> Text {
     :lift(who) => "LIMIT r {who.name} none"
     :ease => "EASE r"
     :adopt => "ADOPT r"
+    :fastest(spare) => "FASTEST r {spare}"
   }
 }
 
@@ -248,6 +259,49 @@ fn Model.to_finish(self, edit race: Race) -> Model {
   @after(turns) else panic("the turns are out of order")
 }
 
+// Whether SHOW and CHART say that the plan is within the limits, and that each remaining rider has
+// `spare` kJ now and later.
+fn is_as_asked(race: Race, spare: F64) -> Bool {
+  shown = answer("r", race, :show) catch _ { panic("SHOW is always answered") }
+  lows = words_after(shown, "lowest")[0].filter(word => word != "kJ")
+  ridden = words_after(shown, "lap").size
+  rows = words_after(report.chart(race), "chart")
+  words_after(shown, "breaks-limit").is_empty() and lows.all(word => {
+    (name, low) = word.cut(':')
+    column = rows[0].find_where(heading => heading == name) else panic("the chart has each rider")
+    now = if ridden == 0 {
+      words_after(shown, "rider")[column - 3][3]
+    } else {
+      rows[2 * ridden][column]
+    }
+
+    number(low else "") >= spare and max(number(now), 0.0) >= spare
+  })
+}
+
+// The speeds that are shown, in hundredths of a km/h.
+fn shown_pace(race: Race) -> List<Int> {
+  words_after(report.outlook(race), "pace")[0]
+    .map(word => track.KilometresPerHour.read(word)?.units else panic("{word} isn't a speed"))
+}
+
+// Checks what FASTEST did, by the text that a coach reads before and after it.
+fn expect_fastest(before: Race, after: Race, spare: F64, is_accepted: Bool) {
+  if not is_accepted {
+    expect after == before and not is_as_asked(before, spare)
+    return
+  }
+
+  expect is_as_asked(after, spare)
+  was = shown_pace(before)
+  now = shown_pace(after)
+  added = now[now.size - 1] - was[was.size - 1]
+  expect added >= 0 or not is_as_asked(before, spare)
+  for lap, speed in was {
+    expect now[lap] == if lap == 0 and before.ridden.is_empty() { speed } else { speed + added }
+  }
+}
+
 test "whatever happens in a trial, what the coach reads keeps the rules" (steps: List<Step>) {
   var race = Race(Track { metres: 250 * laps, laps })
   var model = Model {}
@@ -266,8 +320,14 @@ test "whatever happens in a trial, what the coach reads keeps the rules" (steps:
       else => model.after(typed) is not none
     }
 
+    before = copy race
     response = send(edit race, request_for(step, history.size + 1, typed))
-    expect (response is not none) == is_valid
+    if step is :fastest(spare) {
+      expect_fastest(before, race, F64(spare), is_accepted: response is not none)
+    } else {
+      expect (response is not none) == is_valid
+    }
+
     told = response else continue
 
     shown = send(edit race, "SHOW r") else panic("SHOW is always answered")
@@ -292,7 +352,7 @@ test "whatever happens in a trial, what the coach reads keeps the rules" (steps:
       :turns(_) => expect ridden == history and words_after(shown, "turns") == [typed]
       :limit(who, shortest, longest) => limits[who.name] = (shortest, longest)
       :lift(who) => _ = limits.swap_remove(who.name)
-      :pace(_) | :ease | :adopt => expect ridden == history
+      :pace(_) | :ease | :adopt | :fastest(_) => expect ridden == history
     }
 
     status = words_after(shown, "status")[0][0]
@@ -394,4 +454,36 @@ test "the pace and turns that are shown, typed back, are the same plan" (
 
     expect again.plan == race.plan
   }
+}
+
+type FewLaps = Int where 1 <= it <= 4
+type LapLength = Int where 100 <= it <= 500
+
+test "for any team and track, FASTEST's plan is as asked when it's typed back" (
+  lap_count: FewLaps,
+  lap_length: LapLength,
+  riders: [Rider; 4],
+  speeds: [track.Speed; 3],
+  spare: Kilojoules,
+) {
+  var race = Race(Track { metres: lap_count * lap_length, laps: lap_count })
+  for who in Who.all {
+    race.enter_rider(samples.entry(Rider { ..riders[Int(who)], name: who.name }))
+    race.set_limit(who.name, riders[Int(who)].limit)
+  }
+
+  race.set_pace(speeds.first_items(lap_count))
+  var again = copy race
+  shown = send(edit race, "FASTEST r {spare}") else {
+    expect not is_as_asked(again, F64(spare))
+    return
+  }
+
+  expect race.plan.pace[0] == again.plan.pace[0]
+  if is_as_asked(again, F64(spare)) { expect race.plan.pace.sum() <= again.plan.pace.sum() }
+  for word in ["pace", "turns"] {
+    expect send(edit again, "{word} r {words_after(shown, word)[0].join(" ")}") is not none
+  }
+
+  expect again.plan == race.plan and is_as_asked(again, F64(spare))
 }

@@ -1,5 +1,6 @@
 import random
 import ./effort
+import ./fastest
 import ./forecast { Energies }
 import ./line { Change, Line }
 import ./rider { Joules, Limit, Rider, Watts }
@@ -115,10 +116,10 @@ test "over 4,000 m, a much wider search gains less than 250 J" {
     is none
 }
 
-// Whether any turns within the limits hold. It follows every way to ride each half lap, and only
-// forgets one if another leaves the same order, the same time at the front for a leader who has a
-// limit, and no rider in it with less.
-fn can_hold(now: Situation, pace: [LapTime]) -> Bool {
+// Whether any turns within the limits leave everyone `spare`. It follows every way to ride each
+// half lap, and only forgets one if another leaves the same order, the same time at the front for a
+// leader who has a limit, and no rider in it with less.
+fn can_hold(now: Situation, pace: [LapTime], spare: Int = 0) -> Bool {
   var ways = Map<(Line, Int), List<Energies>>.of_pairs([((line.starting(), 0), [now.reserves])])
   for at in 0..2 * pace.size {
     var next = Map<(Line, Int), List<Energies>>()
@@ -142,7 +143,7 @@ fn can_hold(now: Situation, pace: [LapTime]) -> Bool {
             left[id] = effort.reserve_after(1_000 * now.riders[id].reserve, team[id], excesses[id])
           }
 
-          if half.line.order.all(id => left[id] >= 0) {
+          if half.line.order.all(id => left[id] >= spare) {
             next.get_or_insert((half.line, spell), []).push(left)
           }
         }
@@ -196,6 +197,19 @@ test "where the suggestion for an uneven team just falls short, no turns hold" {
 
   expect can_hold(now, samples.pace(16, held))
   expect not can_hold(now, samples.pace(16, too_fast))
+}
+
+test "no turns at all can be ridden 0.01 km/h faster than an uneven team's fastest plan" {
+  set_time_limit(120s)
+  var rng = random.new(each(0..12))
+  var now = uneven_team(edit rng)
+  if each(false, true) { set_limits(edit now, edit rng) }
+  spare = 1_000_000 * rng.below(3)
+  draft = Plan { pace: samples.pace(16, 15_000), rotation: rotation.lap_each(16) }
+  found = fastest.best_plan(now, draft, spare) else panic("any team can ride slowly")
+  next = now.track.lap_time(now.track.speed(found.pace[1]) + 0.01)
+  expect can_hold(now, found.pace, spare)
+  expect not can_hold(now, [found.pace[0]] + List.filled(15, next), spare)
 }
 
 test "easing adds just enough to each lap" {

@@ -8,6 +8,7 @@ from concurrent.futures import ThreadPoolExecutor
 
 PORT = int(os.environ["PORT"])
 TEAM = ["ann 380 28", "bo 400 24", "cy 430 22", "di 370 20"]
+NAMES = [rider.split()[0] for rider in TEAM]
 
 
 def start_server():
@@ -53,6 +54,12 @@ def laps_in(turns):
 def ride_the_longest_race():
     coach = Coach()
     coach.draft("long", "20000 40", "100")
+    coach.ask("CLONE long limited")
+    coach.ask("PACE limited 43 60")
+    for name in NAMES:
+        coach.ask(f"LIMIT limited {name} 0.5 8")
+    assert not {"runs-out", "breaks-limit"} & coach.ask("FASTEST limited 1").keys()
+    coach.ask("DELETE limited")
     for verb in ["SUGGEST", "ADOPT", "EASE", "ADOPT", "APPROVE", "START", "CHART"]:
         coach.ask(f"{verb} long")
     for lap in range(1, 40):
@@ -65,7 +72,7 @@ def ride_the_longest_race():
     print(f"the longest race's slowest reply took {coach.slowest:.2f} s")
 
 
-def answer_in_time():
+def answer_in_time(turn_limit):
     """A hopeless pace rules out the fewest plans. The best of three allows for a busy machine."""
     limits = {"SUGGEST timed": 2, "ADOPT timed": 2, "LAP timed 1 21": 0.5, "DROP timed di": 0.5}
     quickest = {request: float("inf") for request in limits}
@@ -74,12 +81,24 @@ def answer_in_time():
         coach.draft("timed", "4000 16", "43 50")
         for request in ["APPROVE timed", "START timed", "PACE timed 100"]:
             coach.ask(request)
+        for name in NAMES:
+            coach.ask(f"LIMIT timed {name} {turn_limit}")
         for request in limits:
             began = time.monotonic()
             assert "runs-out" in coach.ask(request)
             quickest[request] = min(quickest[request], time.monotonic() - began)
         coach.ask("DELETE timed")
     assert all(quickest[request] < limits[request] for request in limits), quickest
+
+
+def find_the_fastest_in_time(turn_limit):
+    coach = Coach()
+    coach.draft("fast", "4000 16", "43 100")
+    for name in NAMES:
+        coach.ask(f"LIMIT fast {name} {turn_limit}")
+    assert "runs-out" not in coach.ask("FASTEST fast")
+    assert coach.slowest < 5, coach.slowest
+    coach.ask("DELETE fast")
 
 
 def plan_a_final(number):
@@ -115,7 +134,9 @@ def post_from_a_web_page():
 server = start_server()
 try:
     ride_the_longest_race()
-    answer_in_time()
+    for turn_limit in ["none", "0.5 4"]:
+        answer_in_time(turn_limit)
+        find_the_fastest_in_time(turn_limit)
     paste_several_requests()
     with ThreadPoolExecutor(40) as pool:
         assert len(set(pool.map(plan_a_final, range(40)))) == 1
