@@ -11,7 +11,11 @@ pub type Spare = Int where 0 <= it <= 100_000_000
 // it goes on from there in steps that begin small and double.
 type Pass { width: Size, first_step: Int }
 
-const passes = [Pass { width: 100, first_step: 10_000 }, Pass { width: 1_000, first_step: 1 }]
+// A long race gets less width, to stay well within the 10 s of work that a request is allowed.
+fn passes(laps_left: Size) -> [Pass; 2] {
+  wide = if laps_left <= 24 { 1_000 } else { 400 }
+  [Pass { width: 100, first_step: 10_000 }, Pass { width: wide, first_step: 1 }]
+}
 
 // Every rider who begins the plan has at least `spare`, now and after each half lap, and every turn
 // is within the limits.
@@ -45,7 +49,7 @@ pub fn best_plan(now: Situation, plan: Plan, spare: Spare) -> Plan? {
     reached = 0
   }
 
-  for pass in passes {
+  for pass in passes(plan.pace.size) {
     var out_of_reach = most + 1, step = pass.first_step
     while out_of_reach - reached > 1 {
       added = reached + min(step, (out_of_reach - reached) / 2)
