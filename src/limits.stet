@@ -45,6 +45,12 @@ pub fn breaches(now: Situation, turns: Rotation) -> List<Breach> {
 
   var found = List<Breach>(), leader = turns.start.leader(), led: Int = now.led
   for at, half in turns.halves {
+    invariant leader == leader_after(turns, at) and led == spell_after(now, turns, at)
+    invariant (every done in 0..at { are_kept_at(now, turns, done) })
+      == (found.is_empty() and (at == 0 or now.riders[leader].may_lead_for(led)))
+
+    prove (half.change is :stay) == (leader_after(turns, at + 1) == leader)
+    spec is_kept = are_kept_at(now, turns, at)
     if half.change is not :stay {
       // What has been ridden is a fact, so a leader who changes at once can't have led too long.
       is_too_long = at > 0 and not now.riders[leader].may_lead_for(led)
@@ -79,11 +85,18 @@ pub fn mended(now: Situation, turns: Rotation) -> Rotation {
   require turns.start.has_led or now.led == 0
   claim result.start == turns.start and result.halves.size == turns.halves.size
   claim are_kept(now, result)
+  claim if are_kept(now, turns) { result == turns }
 
   if allow(now, turns) { return turns }
   var kept = Rotation(copy turns.start), led: Int = now.led
-  for half in turns.halves {
+  for at, half in turns.halves {
+    invariant kept.start == turns.start and kept.halves.size == at
+    invariant led == spell_after(now, kept, at) and (kept.last_line().has_led or led == 0)
+    invariant are_kept(now, kept)
+
+    spec before = kept
     leader = now.riders[kept.last_line().leader()]
+    prove leader.may_give_way_after(led) or leader.may_lead_for(led + 1)
     has_changed = if leader.may_give_way_after(led) and half.change is not :stay {
       kept.push(half.change) or kept.push(:swing)
     } else {
@@ -92,7 +105,36 @@ pub fn mended(now: Situation, turns: Rotation) -> Rotation {
 
     if not has_changed { _ = kept.push(:stay) }
     led = if has_changed { 1 } else { led + 1 }
+    prove every done in 0..=at {
+      spell_after(now, kept, done) == spell_after(now, before, done)
+    }
+
+    prove leader_after(kept, at) == before.last_line().leader()
+    prove has_changed == (leader_after(kept, at + 1) != leader_after(kept, at))
+    prove spell_after(now, kept, at + 1) == led
+    prove if has_changed {
+      spell_after(now, kept, at) >= (leader.limit?.shortest else 0)
+    }
+
+    prove are_kept_at(now, kept, at)
   }
 
   kept
+}
+
+// What's left of turns within the limits is still within them, once their first lap has been
+// ridden.
+pub proof fn are_kept_a_lap_on(now: Situation, turns: Rotation, later: Situation, rest: Rotation) {
+  require are_kept(now, turns) and turns.halves.size >= 2
+  require rest.start == turns.halves[1].line and rest.halves == turns.halves[2..]
+  require later.riders == now.riders and later.led == spell_after(now, turns, 2)
+  claim are_kept(later, rest)
+
+  prove every halves in 0..=rest.halves.size {
+    spell_after(later, rest, halves) == spell_after(now, turns, halves + 2)
+  }
+
+  prove every at in 0..rest.halves.size {
+    are_kept_at(now, turns, at + 2) and are_kept_at(later, rest, at)
+  }
 }

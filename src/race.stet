@@ -429,6 +429,27 @@ pub fn Race.ease(edit self) {
 
 // Sets the fastest pace at which turns are found that leave each rider `spare`, and those turns.
 pub fn Race.adopt_fastest(edit self, spare: Spare) {
+  claim if fails { self == old self }
+
+  // **Fastest.** The plan is within the limits and leaves everyone what was asked for, at a pace
+  // with the shape of the old one.
+  claim if succeeds {
+    (old self).can_plan()
+      and @situation() == old @situation()
+      and fastest.is_as_asked(@situation(), @plan, spare)
+      and fastest.is_as_shown(@situation(), @plan.pace)
+      and any added: Int {
+        fastest.is_faster_by(@situation(), @plan.pace, old @plan.pace, added)
+      }
+  }
+
+  // A plan that already did that, at the speeds shown, is never refused or made slower in any lap.
+  claim if (old self).can_plan()
+      and fastest.is_as_asked(old @situation(), old @plan, spare)
+      and fastest.is_as_shown(old @situation(), old @plan.pace) {
+    succeeds and every lap, time in old @plan.pace { @plan.pace[lap] <= time }
+  }
+
   @check_can_plan()
   found = fastest.best_plan(@situation(), @plan, spare)
     else fail Refusal(:reserve, "no plan was found that leaves every rider that much")
@@ -656,6 +677,13 @@ pub fn Race.record_lap(edit self, number: Int, milliseconds: Int, turns: [NamedT
 
   // The old turns still hold after a lap that went to plan, and revising them can't spoil that.
   spec later = @situation()
+  prove if turns.is_empty() and limits.are_kept(before, was.rotation) {
+    limits.are_kept(later, @plan.rotation)
+  } by {
+    prove rotation.carries_on(as_ridden.rotation.last_line(), was.rotation.halves[2..])
+    limits.are_kept_a_lap_on(before, was.rotation, later, @plan.rotation)
+  }
+
   prove if turns.is_empty() and time == was.pace[0] and forecast.nobody_runs_out(before, was) {
     forecast.nobody_runs_out(later, @plan)
   } by {

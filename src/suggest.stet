@@ -52,6 +52,7 @@ pub fn better_turns(now: Situation, plan: Plan, rounds: [Round] = all_rounds) ->
   var best = Plan { pace: copy plan.pace, rotation: limits.mended(now, plan.rotation) }
   for round in rounds {
     invariant best.pace == plan.pace and best.rotation.start == plan.rotation.start
+    invariant if was_within_limits { forecast.margin(now, best) >= forecast.margin(now, plan) }
 
     margin = forecast.margin(now, best)
     (floor, width, aim) = match round {

@@ -40,7 +40,51 @@ pub fn Track.checked_lap_time(self, milliseconds: Int) -> LapTime? {
 // The speed of a lap that's ridden at 10 to 100 km/h, to the nearest hundredth. The fastest lap can
 // come to 100.01, because its time was rounded.
 pub fn Track.speed(self, lap_time: LapTime) -> Speed {
+  claim result.units == @shown_speed(lap_time)
+
   Speed(KilometresPerHour.units(min((@metres * 720_000 / (@laps * lap_time) + 1) / 2, 10_000)))
+}
+
+// The same in hundredths of a km/h, for claims, where the lap may be of any time.
+pub spec fn Track.shown_speed(self, lap_time: LapTime) -> Int {
+  min((@metres * 720_000 / (@laps * lap_time) + 1) / 2, 10_000)
+}
+
+// The speed that's shown for a lap may not be the one that was set, but it gives the same time.
+pub proof fn shown_speed_gives_the_same_time(course: Track, speed: Speed) {
+  spec time = course.lap_time(speed)
+  spec shown = course.shown_speed(time)
+  claim 1_000 <= shown <= 10_000 and course.lap_time(Speed(KilometresPerHour.units(shown))) == time
+
+  spec twice = course.metres * 720_000
+  spec nearest = (twice / (course.laps * time) + 1) / 2
+  rounds_to(twice, course.laps, speed.units, time)
+  rounds_to(twice, course.laps, time, nearest)
+  rounding_back_and_forth(twice / course.laps, speed.units, time, nearest)
+  prove min(speed.units, nearest) <= shown <= max(speed.units, nearest)
+  prove (2 * time - 1) * shown <= twice / course.laps < (2 * time + 1) * shown
+  rounds_to(twice, course.laps, shown, time)
+}
+
+proof fn rounds_to(twice: Int, laps: Int, divisor: Int, rounded: Int) {
+  require twice >= 0 and laps >= 1 and divisor >= 1
+  claim (rounded == (twice / (laps * divisor) + 1) / 2)
+    == ((2 * rounded - 1) * divisor <= twice / laps < (2 * rounded + 1) * divisor)
+
+  prove twice / (laps * divisor) == twice / laps / divisor
+}
+
+// If a speed rounds to a time, and that time to a speed, the second speed rounds to the same time.
+proof fn rounding_back_and_forth(twice: Int, speed: Int, time: Int, back: Int) {
+  require speed >= 1 and time >= 1
+  require (2 * time - 1) * speed <= twice < (2 * time + 1) * speed
+  require (2 * back - 1) * time <= twice < (2 * back + 1) * time
+  claim (2 * time - 1) * back <= twice < (2 * time + 1) * back
+}
+
+pub proof fn faster_is_never_longer(course: Track, slow: Speed, fast: Speed) {
+  require slow <= fast
+  claim course.lap_time(fast) <= course.lap_time(slow)
 }
 
 // The time of a lap at the speed that a coach would be shown for this one.
