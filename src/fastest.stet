@@ -78,12 +78,6 @@ pub fn best_plan(now: Situation, plan: Plan, spare: Spare) -> Plan? {
   }
 
   for pass in passes(plan.pace.size) {
-    invariant if best is some(found) {
-      found.rotation.start == plan.rotation.start
-        and is_as_asked(now, found, spare)
-        and is_faster_by(now, found.pace, plan.pace, reached)
-    }
-
     invariant if already_does { best is not none and reached >= 0 }
 
     var out_of_reach = most + 1, step = pass.first_step

@@ -49,8 +49,6 @@ pub fn breaches(now: Situation, turns: Rotation) -> List<Breach> {
     invariant (every done in 0..at { are_kept_at(now, turns, done) })
       == (found.is_empty() and (at == 0 or now.riders[leader].may_lead_for(led)))
 
-    prove (half.change is :stay) == (leader_after(turns, at + 1) == leader)
-    spec is_kept = are_kept_at(now, turns, at)
     if half.change is not :stay {
       // What has been ridden is a fact, so a leader who changes at once can't have led too long.
       is_too_long = at > 0 and not now.riders[leader].may_lead_for(led)
@@ -92,7 +90,7 @@ pub fn mended(now: Situation, turns: Rotation) -> Rotation {
   for at, half in turns.halves {
     invariant kept.start == turns.start and kept.halves.size == at
     invariant led == spell_after(now, kept, at) and (kept.last_line().has_led or led == 0)
-    invariant are_kept(now, kept)
+    invariant are_kept(now, kept)  // A leader can always either stay on or swing off.
 
     spec before = kept
     leader = now.riders[kept.last_line().leader()]
@@ -111,12 +109,9 @@ pub fn mended(now: Situation, turns: Rotation) -> Rotation {
 
     prove leader_after(kept, at) == before.last_line().leader()
     prove has_changed == (leader_after(kept, at + 1) != leader_after(kept, at))
-    prove spell_after(now, kept, at + 1) == led
     prove if has_changed {
       spell_after(now, kept, at) >= (leader.limit?.shortest else 0)
     }
-
-    prove are_kept_at(now, kept, at)
   }
 
   kept
@@ -132,9 +127,5 @@ pub proof fn are_kept_a_lap_on(now: Situation, turns: Rotation, later: Situation
 
   prove every halves in 0..=rest.halves.size {
     spell_after(later, rest, halves) == spell_after(now, turns, halves + 2)
-  }
-
-  prove every at in 0..rest.halves.size {
-    are_kept_at(now, turns, at + 2) and are_kept_at(later, rest, at)
   }
 }

@@ -61,7 +61,6 @@ pub proof fn shown_speed_gives_the_same_time(course: Track, speed: Speed) {
   rounds_to(twice, course.laps, speed.units, time)
   rounds_to(twice, course.laps, time, nearest)
   rounding_back_and_forth(twice / course.laps, speed.units, time, nearest)
-  prove min(speed.units, nearest) <= shown <= max(speed.units, nearest)
   prove (2 * time - 1) * shown <= twice / course.laps < (2 * time + 1) * shown
   rounds_to(twice, course.laps, shown, time)
 }
@@ -70,8 +69,6 @@ proof fn rounds_to(twice: Int, laps: Int, divisor: Int, rounded: Int) {
   require twice >= 0 and laps >= 1 and divisor >= 1
   claim (rounded == (twice / (laps * divisor) + 1) / 2)
     == ((2 * rounded - 1) * divisor <= twice / laps < (2 * rounded + 1) * divisor)
-
-  prove twice / (laps * divisor) == twice / laps / divisor
 }
 
 // If a speed rounds to a time, and that time to a speed, the second speed rounds to the same time.
