@@ -1,7 +1,9 @@
 # Notes
 
 ## Open questions
-None.
+- Should UNDO work on a lap that a DROP has followed? Going back to just before that LAP would bring
+  the dropped rider back, against rule 5, so it's refused. The other way is to keep the rider out from
+  the start of the lap, but then it couldn't be entered again as it was ridden.
 
 ## Rules that must always hold
 1. An approved plan never takes a rider's modeled reserve below zero.
@@ -18,6 +20,8 @@ None.
 11. FASTEST's plan is within the limits, and leaves everyone what I asked for, at exactly the speeds
     shown.
 12. If my plan already does that, FASTEST succeeds and never makes it slower.
+13. UNDO straight after a LAP leaves SHOW and CHART exactly as they were before that LAP.
+14. Only UNDO takes back a lap, and it never alters an earlier one.
 
 ## Other rules that a coach would notice
 - A new race has turns of one lap each at 50 km/h, until the coach drafts their own.
@@ -37,9 +41,10 @@ None.
   while a pull-out is planned, the turns are looked for afresh.
 - A rider who is lost during a lap is reported before that lap's time, and counts as out for all of it.
 - A drop that leaves two riders is accepted, and ends the trial with no time.
-- Once a trial starts, only the team's limits can be changed, and a lap can't be undone. To mend a
-  mistyped lap, CLONE the race, start it, and enter the laps again with the turns and drops that SHOW
-  lists.
+- Once a trial starts, nothing about the team can be changed but its limits.
+- UNDO gets "ERR lap" if a rider has been dropped since that lap, so an abandoned trial stays
+  abandoned. A drop from before the lap stays as it is.
+- A pull-out is one of a lap's turns, and not a drop, so UNDO takes it back with the lap.
 - A lap that takes a modeled reserve below zero is a fact, so it's accepted, and a rider who ends it
   below zero counts as empty from there. Approval judges only the laps that are left, so a trial can
   be approved with all four riders overdrawn.
