@@ -4,7 +4,7 @@ import ./effort
 import ./fastest { Spare }
 import ./forecast { Energies, Plan, Situation }
 import ./limits
-import ./line { Line, RiderId, team_size }
+import ./line { Change, Line, RiderId, team_size }
 import ./name { Name }
 import ./refusal { Refusal }
 import ./rider { Entry, Limit, Rider }
@@ -27,11 +27,25 @@ pub type Stage =
 // A rider who was lost without the plan asking for it, after this many laps.
 pub data Drop { rider: RiderId, laps: Size }
 
+// A plan without its lines, which follow from the first. Every lap of a trial keeps one, and whole
+// plans would take several times the memory.
+pub data PackedPlan { pace: List<LapTime>, changes: List<Change> }
+  where pace.size <= track.max_laps and changes.size == 2 * pace.size
+
+fn pack(plan: Plan) -> PackedPlan {
+  PackedPlan { pace: plan.pace, changes: plan.rotation.changes() }
+}
+
+fn PackedPlan.unpack(self, start: Line) -> Plan {
+  Plan { pace: @pace, rotation: rotation.replay(start, @changes) }
+}
+
 // A lap of a trial, as it was ridden.
 pub data Lap {
   time: LapTime,
   rotation: Rotation,
   reserves: [Energies; 2],  // After each half. One is negative if its rider did more than modeled.
+  plan_before: PackedPlan? = none,  // None if the lap was saved before there was an UNDO.
 } where rotation.halves.size == 2
 
 // Whether a lap's reserves are the model's, for its own time and turns.
@@ -671,7 +685,13 @@ pub fn Race.record_lap(edit self, number: Int, milliseconds: Int, turns: [NamedT
     rotation: rotation.of_changes(led.last_line(), planned.halves[2..]),
   }
 
-  @ridden.push(Lap { time, rotation: led, reserves: [reserves[0], reserves[1]] })
+  @ridden.push(Lap {
+    time,
+    rotation: led,
+    reserves: [reserves[0], reserves[1]],
+    plan_before: pack(@plan),
+  })
+
   @plan = rest
   if @plan.pace.is_empty() { @stage = :finished }
 

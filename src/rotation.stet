@@ -198,6 +198,18 @@ pub fn of_changes(start: Line, halves: [Half]) -> Rotation {
   rotation
 }
 
+pub fn Rotation.changes(self) -> List<Change> { @halves.map(half => half.change) }
+
+// Rebuilds a rotation from its start and its `changes()`.
+pub fn replay(start: Line, changes: [Change]) -> Rotation {
+  var rotation = Rotation(start)
+  for change in changes {
+    if not rotation.push(change) { panic("the changes were once made from this start") }
+  }
+
+  rotation
+}
+
 // The first half lap with another leader or pull-out than was planned.
 pub fn Rotation.first_difference(self, planned: [Half]) -> Size? {
   require planned.size == @halves.size

@@ -56,3 +56,12 @@ test "the turns that are shown lay out as the same rotation" (before: [Change], 
 
   expect of_turns(rotation.start, rotation.turns(), rotation.halves.size) == rotation
 }
+
+test "a rotation's changes replay as the same rotation" (before: [Change], changes: [Change]) {
+  var earlier = Rotation(line.starting())
+  for change in before { _ = earlier.push(change) }
+  var rotation = Rotation(earlier.last_line())
+  for change in changes { _ = rotation.push(change) }
+
+  expect replay(rotation.start, rotation.changes()) == rotation
+}

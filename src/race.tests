@@ -1,0 +1,20 @@
+import ./samples
+
+fn trial() -> Race {
+  var race = Race(Track { metres: 750, laps: 3 })
+  for rider in samples.riders { race.enter_rider(samples.entry(rider)) }
+  race.approve()
+  race.start()
+  race
+}
+
+test "a lap keeps the plan from just before it, however it was ridden" {
+  var race = trial()
+  race.record_lap(1, 21_000, [])
+  race.set_pace([61, 62])
+  before = copy race.plan
+  race.record_lap(2, 12_500, [NamedTurn { rider: "bo", halves: 2, after_pull_out: true }])
+
+  lap = race.ridden[1]
+  expect lap.plan_before?.unpack(lap.rotation.start) == before
+}
