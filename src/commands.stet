@@ -17,7 +17,13 @@ pub fn answer(name: Name, race: Race, query: Query) -> Text {
 
 // Returns the changed race, so a command that's refused partway changes nothing.
 pub fn apply(take race: Race, command: Command) -> Race {
-  claim if succeeds { result.carries_on_from(old race) }
+  claim if succeeds {
+    if command is :undo_lap(_) {
+      result.is_a_lap_back_from(old race)
+    } else {
+      result.carries_on_from(old race)
+    }
+  }
 
   match command {
     :enter_rider(entry) => race.enter_rider(entry)
@@ -32,6 +38,7 @@ pub fn apply(take race: Race, command: Command) -> Race {
     :approve => race.approve()
     :start => race.start()
     :record_lap(number, milliseconds, turns) => race.record_lap(number, milliseconds, turns)
+    :undo_lap(number) => race.undo_lap(number)
     :drop_rider(name) => race.drop_rider(name)
   }
 

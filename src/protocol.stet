@@ -32,6 +32,7 @@ pub type Command =
   | approve
   | start
   | record_lap(number: Int, milliseconds: Int, turns: List<NamedTurn>)
+  | undo_lap(number: Int)
   | drop_rider(Name)
 
 table Verb | arguments: Str                 | purpose: Str {
@@ -49,6 +50,7 @@ table Verb | arguments: Str                 | purpose: Str {
   approve  | "race"                         | "approve a plan in which nobody runs out"
   start    | "race"                         | "begin a trial of the approved plan"
   lap      | "race number seconds [turns]"  | "fix a lap, and revise the turns after it"
+  undo     | "race number"                  | "take back the last lap, to enter it again"
   drop     | "race name"                    | "report a lost rider, and revise the turns"
   show     | "race"                         | "print the team, the laps ridden and the plan"
   chart    | "race"                         | "print the reserves after each half lap"
@@ -110,6 +112,7 @@ fn parse_command(verb: Verb, words: [Str]) -> Command {
     (:approve, []) => :approve
     (:start, []) => :start
     (:drop, [name]) => :drop_rider(parse_name(name))
+    (:undo, [number]) => :undo_lap(read_lap_number(number) else fail usage(verb))
     (:lap, [number, seconds, ..]) => :record_lap(
       number.parse_digits(10) else fail usage(verb),
       Thousandths.read(seconds)?.units
@@ -181,6 +184,13 @@ fn parse_spare(word: Str) -> Spare {
 
 fn read_spare(word: Str) -> Spare? {
   Spare.of(try (try Hundredths.read(word)).units.checked_mul(10_000))
+}
+
+// Any whole number will do. One that's too long for an Int is no lap's, so it's refused as 0 is.
+fn read_lap_number(word: Str) -> Int? {
+  digits = word.trim_prefix("-")
+  if digits.is_empty() or not digits.bytes.all(byte => byte.is_digit()) { return none }
+  word.to_int() else 0
 }
 
 fn parse_speed(word: Str) -> Speed {

@@ -106,8 +106,8 @@ pub type Race {
   }
 
   // **History.** Nothing changes a lap that has been ridden, a drop, or who the riders of a trial
-  // are. Only LIMIT changes anything about them.
-  claim every method {
+  // are. Only UNDO takes a lap back, and only LIMIT changes anything about the riders.
+  claim every method except [undo_lap] {
     @ridden.size >= old @ridden.size and @ridden[..old @ridden.size] == old @ridden
   }
   claim every method { @track == old @track }
@@ -133,7 +133,8 @@ pub type Race {
     }
   }
 
-  // **Dropped riders.** They have no place in the plan, and nobody ever joins the line.
+  // **Dropped riders.** They have no place in the plan. Nobody ever joins the line, unless UNDO
+  // takes back the lap in which they pulled out.
   // allow(slow-guard): a trial has at most two drops, and a line at most four riders.
   claim every lost in @drops {
     @stage is :abandoned or not @plan.rotation.start.order.has(lost.rider)
@@ -141,7 +142,7 @@ pub type Race {
   claim every method {
     if old @stage is :abandoned { self == old self }
   }
-  claim every method {
+  claim every method except [undo_lap] {
     every id in @plan.rotation.start.order { (old @plan.rotation.start.order).has(id) }
   }
 
@@ -184,6 +185,15 @@ pub fn Race.carries_on_from(self, earlier: Race) -> Bool {
     and @drops.first_items(earlier.drops.size) == earlier.drops
     and (not earlier.has_started()
       or (@has_started() and rider.are_same_but_for_limits(@riders, earlier.riders)))
+}
+
+// Whether this is the trial that `later` was just before its last lap, apart from the limits.
+pub fn Race.is_a_lap_back_from(self, later: Race) -> Bool {
+  @stage is :riding
+    and later.carries_on_from(self)
+    and later.ridden.size == @ridden.size + 1
+    and later.drops == @drops
+    and later.ridden.last()?.plan_before == pack(@plan)
 }
 
 // The first of the laps left that has another leader or pull-out than it had in an earlier version
@@ -594,6 +604,10 @@ pub fn Race.start(edit self) {
 
 fn Race.check_riding(self) {
   @check_not_over()
+  @check_started()
+}
+
+fn Race.check_started(self) {
   if not @has_started() { fail Refusal(:stage, "START the trial first") }
 }
 
@@ -712,6 +726,21 @@ pub fn Race.record_lap(edit self, number: Int, milliseconds: Int, turns: [NamedT
   }
 
   @plan = suggest.revised(@situation(), @plan, planned.halves[2..])
+}
+
+// Takes back the last lap, and goes back to the plan from just before it.
+pub fn Race.undo_lap(edit self, number: Int) {
+  @check_started()
+  lap = @ridden.last() else fail Refusal(:lap, "no lap has been ridden")
+  if number != @ridden.size { fail Refusal(:lap, "the last lap is {@ridden.size}") }
+  if @drops.any(lost => lost.laps >= number) {
+    fail Refusal(:lap, "a rider was dropped after lap {number}, and can't return")
+  }
+
+  before = lap.plan_before else fail Refusal(:lap, "lap {number} was saved before UNDO existed")
+  @plan = before.unpack(lap.rotation.start)
+  _ = @ridden.pop()
+  @stage = :riding
 }
 
 // Takes a rider out from the start of the next lap, and revises the turns if they no longer hold.

@@ -18,3 +18,14 @@ test "a lap keeps the plan from just before it, however it was ridden" {
   lap = race.ridden[1]
   expect lap.plan_before?.unpack(lap.rotation.start) == before
 }
+
+test "a lap that was saved without its plan can't be taken back, but later ones can" {
+  var race = trial()
+  race.record_lap(1, 21_000, [])
+  race.ridden[0].plan_before = none
+  before = copy race
+  race.record_lap(2, 18_000, [])
+  race.undo_lap(2)
+  expect race.undo_lap(1) fails Refusal { kind: :lap, .. }
+  expect race == before
+}

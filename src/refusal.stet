@@ -11,7 +11,7 @@ pub type Kind =
   | reserve     // A rider would run out, or have less than was asked for.
   | limit       // A turn is outside its rider's limits.
   | stage       // The command doesn't apply before, during or after a trial.
-  | lap         // That isn't the next lap.
+  | lap         // That isn't the next lap, or one that can be taken back.
   | full        // There's no room for another race or rider.
 
 pub data Refusal { kind: Kind, message: Text }

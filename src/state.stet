@@ -15,7 +15,7 @@ pub const database = saved_state.Database<State>.new()
 
 pub State is saved_state.Stored {
   // Race's claims cover its methods. This also stops a whole race from being saved over a later
-  // one.
+  // one, except as UNDO leaves it.
   fn rules(before: State, after: State, edit tx: saved_state.Tx) {
     is_kept = after.races.all_changes(before.races, (_, was, now) => keeps_history(was, now))
     tx.guard_rule("a trial's team, laps and drops are never changed", is_kept)
@@ -26,7 +26,7 @@ pub State is saved_state.Stored {
 fn keeps_history(before: Race?, after: Race?) -> Bool {
   was = before else return true
   now = after else return true
-  now.carries_on_from(was)
+  now.carries_on_from(was) or now.is_a_lap_back_from(was)
 }
 
 pub fn State.race(self, name: Name) -> Race {

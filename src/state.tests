@@ -26,9 +26,27 @@ test "a trial's history can grow, but can't be saved over" {
   slow.record_lap(1, 22_000, [])
   short.drop_rider("di")
   expect is_allowed(trial(), fast) and is_allowed(trial(), short)
+  expect not is_allowed(fast, slow) and not is_allowed(short, trial())
+}
+
+test "a trial can go back by one lap, to the plan that it had then, but not past a drop" {
+  var one_lap = trial(), repaced = trial()
+  one_lap.record_lap(1, 20_000, [])
+  repaced.set_pace([51])
+  var two_laps = copy one_lap, short = copy one_lap
+  two_laps.record_lap(2, 18_000, [])
+  short.drop_rider("di")
+  expect is_allowed(one_lap, trial()) and is_allowed(two_laps, one_lap)
+  expect not is_allowed(two_laps, trial()) and not is_allowed(short, trial())
+  expect not is_allowed(one_lap, repaced) and not is_allowed(one_lap, trial().fresh_copy())
+}
+
+test "going back by a lap can't alter an earlier one" {
+  var fast = trial(), slow = trial()
+  fast.record_lap(1, 20_000, [])
+  fast.record_lap(2, 18_000, [])
+  slow.record_lap(1, 22_000, [])
   expect not is_allowed(fast, slow)
-    and not is_allowed(fast, trial())
-    and not is_allowed(short, trial())
 }
 
 test "the store takes 10,000 races, and has room again after a deletion" {
