@@ -19,6 +19,7 @@ type Step =
   | led_lap(Hundredths, first: Who, second: Who, pulls_out: Bool)
   | moved_lap(Hundredths, [Move; 2])
   | turns([Move; 2 * laps])
+  | undo
   | drop(Who)
   | pace(Kmh)
   | limit(Who, shortest: Halves, longest: Halves)
@@ -186,6 +187,7 @@ fn typed_turns(step: Step, model: Model) -> List<Text> {
     :moved_lap(_, moves) => spell(model.order, moves)
     :turns(moves) => spell(model.order, moves[model.halves.size..])
     :planned_lap(_)
+      | :undo
       | :drop(_)
       | :pace(_)
       | :limit(..)
@@ -220,6 +222,7 @@ fn request_for(step: Step, lap: Int, turns: [Text]) -> Text {
     :planned_lap(time) | :led_lap(time, ..) | :moved_lap(time, _) =>
       "LAP r {lap} {F64(time) / 100.0} {turns.join(" ")}"
     :turns(_) => "TURNS r {turns.join(" ")}"
+    :undo => "UNDO r {lap - 1}"
     :drop(who) => "DROP r {who.name}"
     :pace(speed) => "PACE r {speed}"
     :limit(who, shortest, longest) =>
@@ -302,19 +305,26 @@ fn expect_fastest(before: Race, after: Race, spare: F64, is_accepted: Bool) {
   }
 }
 
-test "whatever happens in a trial, what the coach reads keeps the rules" (steps: List<Step>) {
+fn trial() -> Race {
   var race = Race(Track { metres: 250 * laps, laps })
-  var model = Model {}
-  var history = List<List<Text>>(), times = List<F64>()
-  var limits = Map<Text, (Int, Int)>()
   for who in Who.all { race.enter_rider(samples.entry(rider(who))) }
   for line in ["PACE r 43 60", "APPROVE r", "START r"] { expect send(edit race, line) is not none }
+  race
+}
+
+test "whatever happens in a trial, what the coach reads keeps the rules" (steps: List<Step>) {
+  var race = trial()
+  var model = Model {}
+  var before_laps = List<Model>()  // For each lap since the last drop.
+  var history = List<List<Text>>(), times = List<F64>()
+  var limits = Map<Text, (Int, Int)>()
 
   for step in steps {
     planned = leaders(edit race)
     planned_halves = model.to_finish(edit race).halves
     typed = typed_turns(step, model)
     is_valid = match step {
+      :undo => not before_laps.is_empty()
       :drop(who) => model.order.has(who.name)
       :limit(_, shortest, longest) => shortest <= longest
       else => model.after(typed) is not none
@@ -333,10 +343,12 @@ test "whatever happens in a trial, what the coach reads keeps the rules" (steps:
     shown = send(edit race, "SHOW r") else panic("SHOW is always answered")
     expect not shown.contains("revised")
     ridden = words_after(shown, "lap")
+    if step is :undo { _ = history.pop() }
     expect ridden.first_items(history.size) == history
     match step {
       :planned_lap(time) | :led_lap(time, ..) | :moved_lap(time, _) => {
         led = ridden[history.size][2..]
+        before_laps.push(model)
         model = model.after(led) else panic("the lap is out of order")
         expect typed.is_empty() or led == typed
         times.push(F64(time) / 100.0)
@@ -345,7 +357,13 @@ test "whatever happens in a trial, what the coach reads keeps the rules" (steps:
           expect leaders(edit race)[..2 * history.size] == planned[..2 * history.size]
         }
       }
+      :undo => {
+        expect ridden == history
+        model = before_laps.pop() else panic("the step was valid")
+        _ = times.pop()
+      }
       :drop(who) => {
+        before_laps.clear()
         if model.order[0] == who.name { model.has_led = false }
         model.order.retain(name => name != who.name)
       }
@@ -393,6 +411,45 @@ test "whatever happens in a trial, what the coach reads keeps the rules" (steps:
     goes_negative = ahead.any(row => row.any(cell => cell.starts_with("-") and cell != "-"))
     expect (status == "approved,") == (not goes_negative and breaches.is_empty())
     expect words_after(shown, "runs-out").is_empty() == not goes_negative
+  }
+}
+
+fn show_and_chart(race: Race) -> Text { report.show("r", race) + report.chart(race) }
+
+test "UNDO gives what the coach would see if only limits had been sent since that lap" (
+  steps: List<Step>,
+) {
+  var race = trial()
+  var without_laps = List<Race>()  // For each lap since the last drop.
+
+  // The finish is seldom reached by chance, so end by riding to it, and taking every lap back.
+  for step in steps + List.filled(laps, Step.planned_lap(1_600)) + List.filled(laps, Step.undo) {
+    before = copy race
+    line = Model {
+      order: race.plan.rotation.start.order.map(id => "{race.riders[id].name}"),
+      halves: List.filled(2 * race.ridden.size, Seen { order: [], gave_way: none }),
+    }
+
+    request = request_for(step, race.ridden.size + 1, typed_turns(step, line))
+    response = send(edit race, request)
+    if step is :undo { expect (response is none) == without_laps.is_empty() }
+    told = response else continue
+    match step {
+      :planned_lap(_) | :led_lap(..) | :moved_lap(..) => {
+        var at_once = copy race
+        expect send(edit at_once, "UNDO r {race.ridden.size}") is not none
+        expect show_and_chart(at_once) == show_and_chart(before)
+        without_laps.push(before)
+      }
+      :undo => {
+        expected = without_laps.pop() else panic("it was accepted")
+        expect show_and_chart(race) == show_and_chart(expected) and told == report.outlook(expected)
+        expect send(edit race, request) is none
+      }
+      :drop(_) => without_laps.clear()
+      :limit(..) | :lift(_) => for edit other in without_laps { _ = send(edit other, request) }
+      :turns(_) | :pace(_) | :ease | :adopt | :fastest(_) => {}
+    }
   }
 }
 

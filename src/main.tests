@@ -1045,6 +1045,38 @@ test "UNDO never brings a dropped rider back" {
   })
 }
 
+test "when two timekeepers take back the same lap, only that lap is lost" {
+  with_trial(() => {
+    run(["LAP final 1 21", "LAP final 2 12.5"])
+    replies = simulate(only: [], () => tasks.map_index(2, i => send("keeper-{i}", "UNDO final 2")))
+    expect replies.count(reply => reply == "ERR lap the last lap is 1") == 1
+    expect lines_of(ask("SHOW final"), "lap") == ["1 21.000 ann:1"]
+  })
+}
+
+test "an UNDO that races with the next lap or a drop comes wholly before it, or is refused" {
+  with_trial(() => {
+    other = each("LAP # 2 15", "DROP # cy")
+    undo_first = chart_after("a", if other.starts_with("DROP") { [other] } else { [] })
+    undo_last = chart_after("b", ["LAP # 1 21", other])
+    run(["LAP final 1 21"])
+    requests: List<Text> = ["UNDO final 1", other.replace("#", "final")]
+    replies = simulate(only: [], () => tasks.map(requests, request => send(request, request)))
+    expect ask("CHART final") == if replies[0].ends_with("\nOK") { undo_first } else { undo_last }
+  })
+}
+
+test "whatever fails, a lap is taken back whole or not at all, and a confirmed UNDO is kept" {
+  with_trial(() => {
+    without_lap = ask("SHOW final")
+    run(["LAP final 1 21 ann:0.5 bo:0.5"])
+    with_lap = ask("SHOW final")
+    reply = simulate(() => send("keeper", "UNDO final 1"))
+    after = send("reader", "SHOW final")
+    expect after == without_lap or (after == with_lap and not reply.ends_with("\nOK"))
+  })
+}
+
 test "races are listed and deleted" {
   with_server(() => {
     run(["NEW b", "NEW a", "CLONE a c", "DELETE b"])

@@ -72,6 +72,21 @@ def ride_the_longest_race():
     print(f"the longest race's slowest reply took {coach.slowest:.2f} s")
 
 
+def take_back_the_longest_race():
+    coach = Coach()
+    coach.draft("back", "20000 40", "45")
+    for verb in ["APPROVE", "START"]:
+        coach.ask(f"{verb} back")
+    before = {}
+    for lap in range(1, 41):
+        before[lap] = coach.ask("SHOW back"), coach.ask("CHART back")
+        coach.ask(f"LAP back {lap} 38 ann:1")
+    for lap in range(40, 0, -1):
+        coach.ask(f"UNDO back {lap}")
+        assert (coach.ask("SHOW back"), coach.ask("CHART back")) == before[lap]
+    coach.ask("DELETE back")
+
+
 def answer_in_time(turn_limit):
     """A hopeless pace rules out the fewest plans. The best of three allows for a busy machine."""
     limits = {"SUGGEST timed": 2, "ADOPT timed": 2, "LAP timed 1 21": 0.5, "DROP timed di": 0.5}
@@ -134,6 +149,7 @@ def post_from_a_web_page():
 server = start_server()
 try:
     ride_the_longest_race()
+    take_back_the_longest_race()
     for turn_limit in ["none", "0.5 4"]:
         answer_in_time(turn_limit)
         find_the_fastest_in_time(turn_limit)
@@ -149,6 +165,7 @@ try:
     idle = Coach()
     assert idle.ask("SHOW long") == before
     assert len(idle.ask("LIST")["race"]) == 41
+    assert idle.ask("UNDO long 40")["status"][0].endswith("riding lap 40")
 
     server.terminate()
     assert server.wait(timeout=30) == 0
