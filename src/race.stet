@@ -93,6 +93,16 @@ pub type Race {
     }
   }
 
+  // A plan that UNDO can go back to covers the rest of the race, from the order of that time.
+  // allow(slow-guard): a trial has at most 40 laps.
+  claim every at, lap in @ridden {
+    if lap.plan_before is some(before) {
+      at + before.pace.size == @track.laps
+        and (@drops.any(lost => lost.laps > at)
+          or is_actual_line(lap.rotation.start, @ridden[..at], @drops))
+    }
+  }
+
   // Before a trial, an approval doesn't outlast a change to what was approved.
   claim every method {
     if old @stage is :signed_off and @stage is :signed_off {
@@ -132,6 +142,11 @@ pub type Race {
         and @ridden[@ridden.size - 1].is_modeled_from(old @situation())
     }
   }
+
+  // A drop comes after laps that are still there, and it's the last thing in an abandoned trial.
+  // allow(slow-guard): a trial has at most two drops.
+  claim every lost in @drops { lost.laps <= @ridden.size }
+  claim if @stage is :abandoned { @drops.last()?.laps == @ridden.size }
 
   // **Dropped riders.** They have no place in the plan. Nobody ever joins the line, unless UNDO
   // takes back the lap in which they pulled out.
@@ -638,6 +653,7 @@ pub fn Race.record_lap(edit self, number: Int, milliseconds: Int, turns: [NamedT
   claim if succeeds {
     @ridden.size == number == old @ridden.size + 1
       and @ridden[number - 1].time == milliseconds
+      and @ridden[number - 1].plan_before == pack(old @plan)
       and @plan.pace == (old @plan.pace)[1..]
   }
 
@@ -730,6 +746,28 @@ pub fn Race.record_lap(edit self, number: Int, milliseconds: Int, turns: [NamedT
 
 // Takes back the last lap, and goes back to the plan from just before it.
 pub fn Race.undo_lap(edit self, number: Int) {
+  claim succeeds
+    == (number == old @ridden.size
+      and (old @ridden).last()?.plan_before is not none
+      and every lost in old @drops { lost.laps < number })
+  claim if fails { self == old self }
+
+  // **Undo.** Just that lap goes. The plan is the one that it was saved with, whatever has been
+  // done to the pace or the turns since.
+  claim if succeeds {
+    lap = (old @ridden)[number - 1]
+    @stage is :riding
+      and @ridden == (old @ridden)[..number - 1]
+      and @plan.rotation.start == lap.rotation.start
+      and lap.plan_before == pack(@plan)
+  }
+
+  // **The harm.** It never brings a dropped rider back, or revives an abandoned trial.
+  claim if succeeds {
+    old @stage is not :abandoned
+      and every lost in old @drops { not @plan.rotation.start.order.has(lost.rider) }
+  }
+
   @check_started()
   lap = @ridden.last() else fail Refusal(:lap, "no lap has been ridden")
   if number != @ridden.size { fail Refusal(:lap, "the last lap is {@ridden.size}") }
@@ -741,6 +779,20 @@ pub fn Race.undo_lap(edit self, number: Int) {
   @plan = before.unpack(lap.rotation.start)
   _ = @ridden.pop()
   @stage = :riding
+}
+
+// **Undo.** Straight after any lap, UNDO is accepted and leaves the whole race as it was. Sent
+// again, it's refused. Only the proof uses this.
+pub fn undo_reverses_a_lap(before: Race, milliseconds: Int, turns: [NamedTurn]) -> Bool {
+  claim result
+
+  number = before.ridden.size + 1
+  var race = copy before
+  race.record_lap(number, milliseconds, turns) catch _ { return true }
+  race.undo_lap(number) catch _ { return false }
+  proof rotation.changes_fix_the_rotation(race.plan.rotation, before.plan.rotation)
+  race.undo_lap(number) catch _ { return race == before }
+  false
 }
 
 // Takes a rider out from the start of the next lap, and revises the turns if they no longer hold.

@@ -202,8 +202,12 @@ pub fn Rotation.changes(self) -> List<Change> { @halves.map(half => half.change)
 
 // Rebuilds a rotation from its start and its `changes()`.
 pub fn replay(start: Line, changes: [Change]) -> Rotation {
+  claim result.start == start and result.changes() == changes
+
   var rotation = Rotation(start)
-  for change in changes {
+  for at, change in changes {
+    invariant rotation.start == start and rotation.changes() == changes[..at]
+
     if not rotation.push(change) { panic("the changes were once made from this start") }
   }
 
@@ -265,6 +269,14 @@ pub fn Rotation.turns(self) -> List<Turn> {
 // The turns leave nothing out: two plans that are shown with the same turns are the same plan.
 pub proof fn turns_fix_the_rotation(a: Rotation, b: Rotation) {
   require a.start == b.start and leads(a.halves) == leads(b.halves)
+  claim a == b
+
+  prove every at in 0..a.halves.size { a.halves[at] == b.halves[at] }
+}
+
+// Nor do the changes, so `replay` gives back the very rotation that they came from.
+pub proof fn changes_fix_the_rotation(a: Rotation, b: Rotation) {
+  require a.start == b.start and a.changes() == b.changes()
   claim a == b
 
   prove every at in 0..a.halves.size { a.halves[at] == b.halves[at] }
