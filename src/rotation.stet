@@ -205,9 +205,7 @@ pub fn replay(start: Line, changes: [Change]) -> Rotation {
   claim result.start == start and result.changes() == changes
 
   var rotation = Rotation(start)
-  for at, change in changes {
-    invariant rotation.start == start and rotation.changes() == changes[..at]
-
+  for change in changes {
     if not rotation.push(change) { panic("the changes were once made from this start") }
   }
 
