@@ -1077,6 +1077,59 @@ test "whatever fails, a lap is taken back whole or not at all, and a confirmed U
   })
 }
 
+const turns_without_ann = "bo:3 cy:3 di:1 bo:3 cy:3 di:1"
+
+fn abandon_refusal(already_out: Str) -> Text {
+  "ERR abandon {already_out} is already out, so this would end the trial. "
+    + "To go ahead, send it again with abandon after the name"
+}
+
+test "a pull-out that never happened can be mended, when a real drop would end the trial" {
+  with_two_laps(() => {
+    run(["TURNS final out {turns_without_ann}", "LAP final 3 15.254"])
+    before = show_and_chart()
+    expect ask("DROP final di") == abandon_refusal("ann")
+    expect show_and_chart() == before
+    run(["UNDO final 3", "LAP final 3 15.254 bo:1"])
+    expect lines_of(ask("DROP final di"), "status") == ["approved, riding lap 4"]
+  })
+}
+
+test "a drop ends the trial only with the word abandon, and other refusals come first" {
+  with_two_laps(() => {
+    expect lines_of(ask("DROP final di abandon"), "status") == ["approved, riding lap 3"]
+    expect ask("DROP final di") == "ERR missing di is already out"
+    expect ask("DROP final eve") == "ERR missing the team has no rider called eve"
+    for words in ["now", "abandon now", "abandon abandon"] {
+      expect ask("DROP final cy {words}") == "ERR usage DROP race name [abandon]"
+    }
+
+    expect ask("DROP final cy") == abandon_refusal("di")
+    expect ask("DROP final cy abandon") == "status abandoned, with fewer than three riders\nOK"
+    expect ask("UNDO final 2").starts_with("ERR lap ")
+    expect ask("DROP final bo") == "ERR stage the trial is over"
+  })
+}
+
+test "dropping a rider who is called abandon doesn't end a trial unasked" {
+  with_team(() => {
+    run(["REMOVE final di", "RIDER final abandon 370 20", "APPROVE final", "START final"])
+    run(["DROP final bo"])
+    expect ask("DROP final abandon") == abandon_refusal("bo")
+    run(["DROP final abandon ABANDON"])
+    expect status() == "abandoned, with fewer than three riders"
+  })
+}
+
+test "when two coaches each drop a rider at once, the trial goes on" {
+  with_trial(() => {
+    requests = ["DROP final cy", "DROP final di"]
+    replies = simulate(only: [], () => tasks.map(requests, request => send(request, request)))
+    expect replies.count(reply => reply.starts_with("ERR abandon ")) == 1
+    expect status() == "approved, riding lap 1"
+  })
+}
+
 test "races are listed and deleted" {
   with_server(() => {
     run(["NEW b", "NEW a", "CLONE a c", "DELETE b"])
