@@ -20,7 +20,7 @@ type Step =
   | moved_lap(Hundredths, [Move; 2])
   | turns([Move; 2 * laps])
   | undo
-  | drop(Who)
+  | drop(Who, says_abandon: Bool)
   | pace(Kmh)
   | limit(Who, shortest: Halves, longest: Halves)
   | lift(Who)
@@ -188,7 +188,7 @@ fn typed_turns(step: Step, model: Model) -> List<Text> {
     :turns(moves) => spell(model.order, moves[model.halves.size..])
     :planned_lap(_)
       | :undo
-      | :drop(_)
+      | :drop(..)
       | :pace(_)
       | :limit(..)
       | :lift(_)
@@ -223,7 +223,8 @@ fn request_for(step: Step, lap: Int, turns: [Text]) -> Text {
       "LAP r {lap} {F64(time) / 100.0} {turns.join(" ")}"
     :turns(_) => "TURNS r {turns.join(" ")}"
     :undo => "UNDO r {lap - 1}"
-    :drop(who) => "DROP r {who.name}"
+    :drop(who, false) => "DROP r {who.name}"
+    :drop(who, true) => "DROP r {who.name} abandon"
     :pace(speed) => "PACE r {speed}"
     :limit(who, shortest, longest) =>
       "LIMIT r {who.name} {F64(shortest) / 2.0} {F64(longest) / 2.0}"
@@ -325,7 +326,8 @@ test "whatever happens in a trial, what the coach reads keeps the rules" (steps:
     typed = typed_turns(step, model)
     is_valid = match step {
       :undo => not before_laps.is_empty()
-      :drop(who) => model.order.has(who.name)
+      :drop(who, says_abandon) =>
+        model.order.has(who.name) and (says_abandon or model.order.size == 4)
       :limit(_, shortest, longest) => shortest <= longest
       else => model.after(typed) is not none
     }
@@ -362,7 +364,7 @@ test "whatever happens in a trial, what the coach reads keeps the rules" (steps:
         model = before_laps.pop() else panic("the step was valid")
         _ = times.pop()
       }
-      :drop(who) => {
+      :drop(who, _) => {
         before_laps.clear()
         if model.order[0] == who.name { model.has_led = false }
         model.order.retain(name => name != who.name)
@@ -390,7 +392,7 @@ test "whatever happens in a trial, what the coach reads keeps the rules" (steps:
     if step is :adopt { expect breaches.is_empty() }
 
     var revised: Text? = none
-    if step is :planned_lap(_) | :led_lap(..) | :moved_lap(..) | :drop(_) {
+    if step is :planned_lap(_) | :led_lap(..) | :moved_lap(..) | :drop(..) {
       expect breaches.is_empty()
       left = turns_for(planned_halves[model.halves.size..])
       if would_hold(race, left) { expect words_after(shown, "turns") == [left] }
@@ -414,6 +416,25 @@ test "whatever happens in a trial, what the coach reads keeps the rules" (steps:
   }
 }
 
+// The step as a request, for a test that keeps no model of its own.
+fn next_request(race: Race, step: Step) -> Text {
+  line = Model {
+    order: race.plan.rotation.start.order.map(id => "{race.riders[id].name}"),
+    halves: List.filled(2 * race.ridden.size, Seen { order: [], gave_way: none }),
+  }
+
+  request_for(step, race.ridden.size + 1, typed_turns(step, line))
+}
+
+test "no request abandons a trial unless it says abandon" (steps: List<Step>) {
+  var race = trial()
+  for step in steps {
+    request = next_request(race, step)
+    told = send(edit race, request) else continue
+    if told.contains("status abandoned") { expect request.ends_with(" abandon") }
+  }
+}
+
 fn show_and_chart(race: Race) -> Text { report.show("r", race) + report.chart(race) }
 
 test "UNDO gives what the coach would see if only limits had been sent since that lap" (
@@ -425,12 +446,7 @@ test "UNDO gives what the coach would see if only limits had been sent since tha
   // The finish is seldom reached by chance, so end by riding to it, and taking every lap back.
   for step in steps + List.filled(laps, Step.planned_lap(1_600)) + List.filled(laps, Step.undo) {
     before = copy race
-    line = Model {
-      order: race.plan.rotation.start.order.map(id => "{race.riders[id].name}"),
-      halves: List.filled(2 * race.ridden.size, Seen { order: [], gave_way: none }),
-    }
-
-    request = request_for(step, race.ridden.size + 1, typed_turns(step, line))
+    request = next_request(race, step)
     response = send(edit race, request)
     if step is :undo { expect (response is none) == without_laps.is_empty() }
     told = response else continue
@@ -446,7 +462,7 @@ test "UNDO gives what the coach would see if only limits had been sent since tha
         expect show_and_chart(race) == show_and_chart(expected) and told == report.outlook(expected)
         expect send(edit race, request) is none
       }
-      :drop(_) => without_laps.clear()
+      :drop(..) => without_laps.clear()
       :limit(..) | :lift(_) => for edit other in without_laps { _ = send(edit other, request) }
       :turns(_) | :pace(_) | :ease | :adopt | :fastest(_) => {}
     }
