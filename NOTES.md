@@ -1,9 +1,7 @@
 # Notes
 
 ## Open questions
-- Should UNDO work on a lap that a DROP has followed? Going back to just before that LAP would bring
-  the dropped rider back, against rule 5, so it's refused. The other way is to keep the rider out from
-  the start of the lap, but then it couldn't be entered again as it was ridden.
+None.
 
 ## Rules that must always hold
 1. An approved plan never takes a rider's modeled reserve below zero.
@@ -22,6 +20,7 @@
 12. If my plan already does that, FASTEST succeeds and never makes it slower.
 13. UNDO straight after a LAP leaves SHOW and CHART exactly as they were before that LAP.
 14. Only UNDO takes back a lap, and it never alters an earlier one.
+15. A trial is abandoned only when I say `abandon`.
 
 ## Other rules that a coach would notice
 - A new race has turns of one lap each at 50 km/h, until the coach drafts their own.
@@ -40,7 +39,7 @@
 - Turns are kept only exactly. So if a rider who was to pull out leaves sooner, or anyone is dropped
   while a pull-out is planned, the turns are looked for afresh.
 - A rider who is lost during a lap is reported before that lap's time, and counts as out for all of it.
-- A drop that leaves two riders is accepted, and ends the trial with no time.
+- A drop can't be taken back, and an abandoned trial has no time.
 - Once a trial starts, nothing about the team can be changed but its limits.
 - UNDO gets "ERR lap" if a rider has been dropped since that lap, so an abandoned trial stays
   abandoned. A drop from before the lap stays as it is.

@@ -25,6 +25,9 @@ pub fn apply(take race: Race, command: Command) -> Race {
     }
   }
 
+  // **The harm.** A trial is abandoned only when the coach says so.
+  claim if succeeds and result.stage is :abandoned { command is :drop_rider(_, true) }
+
   match command {
     :enter_rider(entry) => race.enter_rider(entry)
     :remove_rider(name) => race.remove_rider(name)
@@ -39,7 +42,7 @@ pub fn apply(take race: Race, command: Command) -> Race {
     :start => race.start()
     :record_lap(number, milliseconds, turns) => race.record_lap(number, milliseconds, turns)
     :undo_lap(number) => race.undo_lap(number)
-    :drop_rider(name) => race.drop_rider(name)
+    :drop_rider(name, may_abandon) => race.drop_rider(name, may_abandon)
   }
 
   race
@@ -47,6 +50,6 @@ pub fn apply(take race: Race, command: Command) -> Race {
 
 // The reply to a command that changed the race from `before` to `after`.
 pub fn reply(command: Command, before: Race, after: Race) -> Text {
-  may_revise_unasked = command is :record_lap(..) | :drop_rider(_)
+  may_revise_unasked = command is :record_lap(..) | :drop_rider(..)
   report.outlook(after, if may_revise_unasked { after.first_revised_lap(before) } else { none })
 }

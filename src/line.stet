@@ -28,6 +28,18 @@ pub fn starting() -> Line { Line { order: [0, 1, 2, 3], has_led: false } }
 
 pub fn Line.leader(self) -> RiderId { @order[0] }
 
+// The rider who is already out, if there is one.
+pub fn Line.absentee(self) -> RiderId? {
+  claim (result is none) == (@order.size == 4)
+  claim if result is some(id) { not @order.has(id) }
+
+  for id in 0..team_size {
+    if not @order.has(id) { return id }
+  }
+
+  none
+}
+
 // The line during the next half lap, or none if the change isn't allowed.
 pub fn Line.after(self, change: Change) -> Line? {
   claim (result is not none) == match change {

@@ -513,7 +513,7 @@ test "losing a second rider ends the trial with no time" {
   with_trial(() => {
     run(["LAP final 1 21 ann:0.5 out bo:0.5"])
     expect ask("DROP final ann") == "ERR missing ann is already out"
-    expect ask("DROP final cy") == "status abandoned, with fewer than three riders\nOK"
+    expect ask("DROP final cy abandon") == "status abandoned, with fewer than three riders\nOK"
     for request in ["LAP final 2 15", "DROP final di", "PACE final 50", "SUGGEST final"] {
       expect ask(request) == "ERR stage the trial is over"
     }
@@ -696,7 +696,7 @@ test "a limit can be set until the trial is over" {
     before = ask("LAP final 1 21")
     expect ask("LIMIT final bo 1 2") == before
     expect ask("SHOW final").contains("\nlimit bo 1 2\nlap 1 ")
-    run(["DROP final cy", "DROP final di"])
+    run(["DROP final cy", "DROP final di abandon"])
     expect ask("LIMIT final bo none") == "ERR stage the trial is over"
   })
 }
@@ -1039,7 +1039,7 @@ test "UNDO never brings a dropped rider back" {
     expect ask("UNDO final 2") == "ERR lap a rider was dropped after lap 2, and can't return"
     expect show_and_chart() == before
 
-    run(["LAP final 3 15.2", "DROP final di"])
+    run(["LAP final 3 15.2", "DROP final di abandon"])
     expect ask("UNDO final 3") == "ERR lap a rider was dropped after lap 3, and can't return"
     expect status() == "abandoned, with fewer than three riders"
   })

@@ -33,7 +33,7 @@ pub type Command =
   | start
   | record_lap(number: Int, milliseconds: Int, turns: List<NamedTurn>)
   | undo_lap(number: Int)
-  | drop_rider(Name)
+  | drop_rider(Name, may_abandon: Bool)
 
 table Verb | arguments: Str                 | purpose: Str {
   new      | "race [metres laps]"           | "begin a draft, of 4000 m in 16 laps by default"
@@ -51,7 +51,7 @@ table Verb | arguments: Str                 | purpose: Str {
   start    | "race"                         | "begin a trial of the approved plan"
   lap      | "race number seconds [turns]"  | "fix a lap, and revise the turns after it"
   undo     | "race number"                  | "take back the last lap, to enter it again"
-  drop     | "race name"                    | "report a lost rider, and revise the turns"
+  drop     | "race name [abandon]"          | "report a lost rider, with abandon if that ends the trial"
   show     | "race"                         | "print the team, the laps ridden and the plan"
   chart    | "race"                         | "print the reserves after each half lap"
   clone    | "race new-race"                | "copy the team and the plan to a new draft"
@@ -111,7 +111,8 @@ fn parse_command(verb: Verb, words: [Str]) -> Command {
     (:fastest, [spare]) => :fastest(parse_spare(spare))
     (:approve, []) => :approve
     (:start, []) => :start
-    (:drop, [name]) => :drop_rider(parse_name(name))
+    (:drop, [name]) => :drop_rider(parse_name(name), may_abandon: false)
+    (:drop, [name, "abandon"]) => :drop_rider(parse_name(name), may_abandon: true)
     (:undo, [number]) => :undo_lap(read_lap_number(number) else fail usage(verb))
     (:lap, [number, seconds, ..]) => :record_lap(
       number.parse_digits(10) else fail usage(verb),

@@ -796,10 +796,12 @@ pub fn undo_reverses_a_lap(before: Race, milliseconds: Int, turns: [NamedTurn]) 
 }
 
 // Takes a rider out from the start of the next lap, and revises the turns if they no longer hold.
-pub fn Race.drop_rider(edit self, name: Name) {
+pub fn Race.drop_rider(edit self, name: Name, may_abandon: Bool = false) {
   claim succeeds
     == (old @stage is :riding
-      and (old @plan.rotation.start.order).any(id => @riders[id].name == name))
+      and (old @plan.rotation.start.order).any(id => @riders[id].name == name)
+      and (may_abandon or old @plan.rotation.start.order.size == 4))
+  claim if fails { self == old self }
   claim if succeeds {
     @drops.last() is some(lost)
       and @riders[lost.rider].name == name
@@ -828,6 +830,13 @@ pub fn Race.drop_rider(edit self, name: Name) {
   @check_riding()
   id = @rider_id(name)
   if not @plan.rotation.start.order.has(id) { fail Refusal(:missing, "{name} is already out") }
+  if not may_abandon and @plan.rotation.start.absentee() is some(out) {
+    fail Refusal(
+      :abandon,
+      "{@riders[out].name} is already out, so this would end the trial. "
+        + "To go ahead, send it again with abandon after the name",
+    )
+  }
 
   @drops.push(Drop { rider: id, laps: @ridden.size })
   rest = @plan.rotation.start.without(id) else {

@@ -12,6 +12,7 @@ pub type Kind =
   | limit       // A turn is outside its rider's limits.
   | stage       // The command doesn't apply before, during or after a trial.
   | lap         // That isn't the next lap, or one that can be taken back.
+  | abandon     // The drop would end the trial, and didn't say abandon.
   | full        // There's no room for another race or rider.
 
 pub data Refusal { kind: Kind, message: Text }
