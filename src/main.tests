@@ -1130,6 +1130,39 @@ test "when two coaches each drop a rider at once, the trial goes on" {
   })
 }
 
+test "reporting a planned exit by DROP keeps the turns" {
+  with_two_laps(() => {
+    run(["TURNS final out {turns_without_ann}"])
+    reply = ask("DROP final ann")
+    expect lines_of(reply, "turns") == [turns_without_ann]
+    expect lines_of(reply, "lowest") == ["bo:4.20 cy:7.37 di:8.75 kJ"]
+    expect lines_of(reply, "status") == ["approved, riding lap 3"]
+    expect lines_of(reply, "revised").is_empty()
+  })
+}
+
+test "after a planned exit, turns that break a limit are revised from where a leader changes" {
+  with_two_laps(() => {
+    run(["TURNS final out {turns_without_ann}", "LIMIT final bo 0.5 2.5"])
+    reply = ask("DROP final ann")
+    expect lines_of(reply, "turns") == ["bo:2.5 cy:5.5 di:2 bo:2.5 cy:1 di:0.5"]
+    expect lines_of(reply, "breaks-limit").is_empty()
+    expect lines_of(reply, "revised") == ["from lap 5"]
+  })
+}
+
+test "a rider who pulls out half a lap early leaves the turns as they were" {
+  with_two_laps(() => {
+    later_turns = "bo:2.5 cy:3.5 di:1.5 bo:2.5 cy:3"
+    run(["TURNS final ann:1 out {later_turns}"])
+    reply = ask("LAP final 3 15.254 ann:0.5 out bo:0.5")
+    expect lines_of(reply, "turns") == [later_turns]
+    expect lines_of(reply, "lowest") == ["bo:5.76 cy:6.95 di:9.78 kJ"]
+    expect lines_of(reply, "revised").is_empty()
+    expect lines_of(ask("UNDO final 3"), "turns") == ["ann:1 out {later_turns}"]
+  })
+}
+
 test "races are listed and deleted" {
   with_server(() => {
     run(["NEW b", "NEW a", "CLONE a c", "DELETE b"])
