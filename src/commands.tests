@@ -58,6 +58,12 @@ type Seen { order: List<Text>, gave_way: Text? }
 
 fn Seen.follows_pull_out(self) -> Bool { @gave_way is some(name) and not @order.has(name) }
 
+// The same half lap, without its pull-out if that rider is no longer among `riding`.
+fn Seen.still_due(self, riding: [Text]) -> Seen {
+  is_done = @follows_pull_out() and @gave_way is some(name) and not riding.has(name)
+  if is_done { Seen { ..self, gave_way: none } } else { self }
+}
+
 // These half laps as the words of a TURNS request.
 fn turns_for(halves: [Seen]) -> List<Text> {
   var words = List<Text>()
@@ -394,9 +400,10 @@ test "whatever happens in a trial, what the coach reads keeps the rules" (steps:
     var revised: Text? = none
     if step is :planned_lap(_) | :led_lap(..) | :moved_lap(..) | :drop(..) {
       expect breaches.is_empty()
-      left = turns_for(planned_halves[model.halves.size..])
+      due = planned_halves.map(half => half.still_due(model.order))
+      left = turns_for(due[model.halves.size..])
       if would_hold(race, left) { expect words_after(shown, "turns") == [left] }
-      revised = revised_line(planned_halves, to_finish.halves, history.size)
+      revised = revised_line(due, to_finish.halves, history.size)
     }
 
     if revised is some(line) {
@@ -433,6 +440,50 @@ test "no request abandons a trial unless it says abandon" (steps: List<Step>) {
     told = send(edit race, request) else continue
     if told.contains("status abandoned") { expect request.ends_with(" abandon") }
   }
+}
+
+type LapsBefore = Int where 1 <= it < laps
+type Exit = dropped | half_a_lap_early | a_lap_early
+
+test "however a rider leaves just before their pull-out, leaders who can ride on are kept" (
+  laps_before: LapsBefore,
+  changeovers: [Bool; 2 * laps],
+  exit: Exit,
+  speed: Kmh,
+) {
+  var moves = changeovers.map(changes => if changes { Move.swing } else { Move.stay })
+  moves[0] = :stay
+  moves[2 * laps_before] = :out
+  halves_early = match exit {
+    :dropped => 0
+    :half_a_lap_early => 1
+    :a_lap_early => 2
+  }
+
+  for at in 2 * laps_before - halves_early..2 * laps_before { moves[at] = :stay }
+
+  var race = trial()
+  planned = Model {}.after(spell(Model {}.order, moves)) else panic("the turns are in order")
+  leaver = planned.halves[2 * laps_before].gave_way else panic("somebody pulls out")
+  heir = planned.halves[2 * laps_before].order[0]
+  expect send(edit race, "TURNS r {turns_for(planned.halves).join(" ")}") is not none
+  for lap in 1..=(2 * laps_before - halves_early) / 2 {
+    expect send(edit race, "LAP r {lap} 21") is not none
+  }
+
+  expect send(edit race, "PACE r {speed}") is not none
+  told = send(edit race, match exit {
+    :dropped => "DROP r {leaver}"
+    :half_a_lap_early => "LAP r {laps_before} 21 {leaver}:0.5 out {heir}:0.5"
+    :a_lap_early => "LAP r {laps_before} 21 out {heir}:1"
+  }) else {
+    expect exit is :a_lap_early and laps_before == 1  // Nobody leaves before they have led.
+    return
+  }
+
+  left = turns_for(planned.halves[2 * laps_before..])[1..]
+  if would_hold(race, left) { expect words_after(told, "turns") == [left] }
+  expect told.contains("revised") == (words_after(told, "turns") != [left])
 }
 
 fn show_and_chart(race: Race) -> Text { report.show("r", race) + report.chart(race) }

@@ -42,6 +42,23 @@ pub spec fn leads(halves: [Half]) -> [Lead] {
   halves.map(half => Lead { rider: half.line.order[0], after_pull_out: half.change is :pull_out })
 }
 
+// What's still to be seen of part of a plan, now that the team is in this line. A pull-out is done
+// once nobody is left who would be missing after it.
+pub spec fn leads_due(now: Line, halves: [Half]) -> [Lead] {
+  halves.map(half => Lead {
+    rider: half.line.order[0],
+    after_pull_out: half.change is :pull_out and not every id in now.order { half.line.order.has(id) },
+  })
+}
+
+// **Pull-outs.** One counts as done exactly when the rider who was to pull out is already out.
+pub proof fn done_means_already_out(planned: Rotation, at: Size, now: Line) {
+  require at < planned.halves.size and planned.halves[at].change is :pull_out
+
+  spec before = if at == 0 { planned.start } else { planned.halves[at - 1].line }
+  claim leads_due(now, planned.halves)[at].after_pull_out == now.order.has(before.order[0])
+}
+
 // What these turns mean, half a lap at a time.
 pub spec fn written_out(turns: [Turn]) -> [Lead] {
   last = turns.last() else return []
