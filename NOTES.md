@@ -21,6 +21,8 @@ None.
 13. UNDO straight after a LAP leaves SHOW and CHART exactly as they were before that LAP.
 14. Only UNDO takes back a lap, and it never alters an earlier one.
 15. A trial is abandoned only when I say `abandon`.
+16. While my leaders can still ride their turns, within the limits and with nobody running out, a
+    pull-out that has already happened never changes them.
 
 ## Other rules that a coach would notice
 - A new race has turns of one lap each at 50 km/h, until the coach drafts their own.
@@ -36,8 +38,8 @@ None.
 - FASTEST keeps my turns unless it finds others that allow a faster pace.
 - A lap is timed to the millisecond. On a short, fast lap (over 60 km/h for 100 m, or 94 for 250 m),
   that can move a speed from PACE or FASTEST by 0.01 km/h. The speed that's shown is the one judged.
-- Turns are kept only exactly. So if a rider who was to pull out leaves sooner, or anyone is dropped
-  while a pull-out is planned, the turns are looked for afresh.
+- Turns are kept only exactly. So if a rider who was to pull out leaves with some leading still to do,
+  or someone else is dropped while a pull-out is planned, the turns are looked for afresh.
 - A rider who is lost during a lap is reported before that lap's time, and counts as out for all of it.
 - A drop can't be taken back, and an abandoned trial has no time.
 - Once a trial starts, nothing about the team can be changed but its limits.

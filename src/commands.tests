@@ -467,8 +467,9 @@ test "however a rider leaves just before their pull-out, leaders who can ride on
   leaver = planned.halves[2 * laps_before].gave_way else panic("somebody pulls out")
   heir = planned.halves[2 * laps_before].order[0]
   expect send(edit race, "TURNS r {turns_for(planned.halves).join(" ")}") is not none
+  expect send(edit race, "PACE r 43") is not none  // Any turns hold at this pace.
   for lap in 1..=(2 * laps_before - halves_early) / 2 {
-    expect send(edit race, "LAP r {lap} 21") is not none
+    expect send(edit race, "LAP r {lap} 21") is some(shown) and not shown.contains("revised")
   }
 
   expect send(edit race, "PACE r {speed}") is not none

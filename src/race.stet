@@ -216,8 +216,10 @@ pub fn Race.is_a_lap_back_from(self, later: Race) -> Bool {
 pub fn Race.first_revised_lap(self, earlier: Race) -> Int? {
   require earlier.track == @track and earlier.ridden.size <= @ridden.size
 
-  spec was =
-    rotation.leads_due(@plan.rotation.start, earlier.plan.rotation.halves[2 * (@ridden.size - earlier.ridden.size)..])
+  spec was = rotation.leads_due(
+    @plan.rotation.start,
+    earlier.plan.rotation.halves[2 * (@ridden.size - earlier.ridden.size)..],
+  )
   spec now = rotation.leads(@plan.rotation.halves)
   claim (result is none) == (@is_over() or now == was)
   claim if result is some(lap) {
@@ -627,13 +629,14 @@ fn Race.check_started(self) {
 }
 
 // **The coach's turns.** If there's any way to ride these leaders and pull-outs from where the team
-// is now, within the limits and with nobody running out, then that's the plan. A pull-out that's done
-// needn't be ridden again.
+// is now, within the limits and with nobody running out, then that's the plan. A pull-out that's
+// done needn't be ridden again.
 spec fn Race.keeps_if_they_hold(self, planned: [Half]) -> Bool {
   every same: Plan {
     if same.pace == @plan.pace
         and same.rotation.start == @plan.rotation.start
-        and rotation.leads(same.rotation.halves) == rotation.leads_due(@plan.rotation.start, planned)
+        and rotation.leads(same.rotation.halves)
+          == rotation.leads_due(@plan.rotation.start, planned)
         and limits.are_kept(@situation(), same.rotation)
         and forecast.nobody_runs_out(@situation(), same) {
       @plan == same

@@ -38,6 +38,12 @@ fn Half.lead(self) -> Lead {
   Lead { rider: @line.leader(), after_pull_out: @change is :pull_out }
 }
 
+// The same, for a team that's now in this line. A pull-out is done if its rider is already out.
+fn Half.lead_due(self, now: Line) -> Lead {
+  is_done = now.order.all(id => @line.order.has(id))
+  Lead { rider: @line.leader(), after_pull_out: @change is :pull_out and not is_done }
+}
+
 pub spec fn leads(halves: [Half]) -> [Lead] {
   halves.map(half => Lead { rider: half.line.order[0], after_pull_out: half.change is :pull_out })
 }
@@ -47,7 +53,8 @@ pub spec fn leads(halves: [Half]) -> [Lead] {
 pub spec fn leads_due(now: Line, halves: [Half]) -> [Lead] {
   halves.map(half => Lead {
     rider: half.line.order[0],
-    after_pull_out: half.change is :pull_out and not every id in now.order { half.line.order.has(id) },
+    after_pull_out: half.change is :pull_out
+      and not every id in now.order { half.line.order.has(id) },
   })
 }
 
@@ -184,13 +191,13 @@ pub spec fn carries_on(start: Line, halves: [Half]) -> Bool {
 // Whether this is a way to ride the leaders and pull-outs of part of a plan, from `start`.
 spec fn Rotation.is_led_like(self, start: Line, part: [Half]) -> Bool {
   @start == start
-    and leads(@halves) == leads(part)
+    and leads(@halves) == leads_due(start, part)
     and every i in 1..part.size { line.follows(part[i - 1].line, part[i].change, part[i].line) }
 }
 
 // These changes at the same places, for a team that may be in another order than was planned. As in
-// TURNS, the first turn may continue the present leader's or follow it. A pull-out that would leave
-// too few riders becomes a swing, and a new leader stays.
+// TURNS, the first turn may continue the present leader's or follow it. A pull-out that's done
+// isn't made again, one that would leave too few riders becomes a swing, and a new leader stays.
 pub fn of_changes(start: Line, halves: [Half]) -> Rotation {
   claim result.start == start and result.halves.size == halves.size
 
@@ -208,7 +215,23 @@ pub fn of_changes(start: Line, halves: [Half]) -> Rotation {
       if same.is_led_like(start, halves) { rotation.halves == same.halves[..at] }
     }
 
-    change = if at == 0 { opening_change(start, half.lead(), is_first: true) } else { half.change }
+    // A pull-out after the first half lap isn't done, since its rider has just led.
+    prove every same: Rotation {
+      if at > 0 and same.is_led_like(start, halves) {
+        start.order.has(halves[at - 1].line.order[0])
+      }
+    } by {
+      if at > 0 and same.is_led_like(start, halves) {
+        nobody_returns(same, at - 1, same.halves[at - 1].line.order[0])
+      }
+    }
+
+    change = if at == 0 {
+      opening_change(start, half.lead_due(start), is_first: true)
+    } else {
+      half.change
+    }
+
     _ = rotation.push(change) or rotation.push(:swing) or rotation.push(:stay)
   }
 
@@ -229,18 +252,18 @@ pub fn replay(start: Line, changes: [Change]) -> Rotation {
   rotation
 }
 
-// The first half lap with another leader or pull-out than was planned.
+// The first half lap with another leader or pull-out than is still due of those that were planned.
 pub fn Rotation.first_difference(self, planned: [Half]) -> Size? {
   require planned.size == @halves.size
-  claim (result is none) == (leads(@halves) == leads(planned))
+
+  spec due = leads_due(@start, planned)
+  claim (result is none) == (leads(@halves) == due)
   claim if result is some(at) {
-    at < planned.size
-      and leads(@halves)[at] != leads(planned)[at]
-      and leads(@halves)[..at] == leads(planned)[..at]
+    at < planned.size and leads(@halves)[at] != due[at] and leads(@halves)[..at] == due[..at]
   }
 
   for at, half in @halves {
-    if half.lead() != planned[at].lead() { return at }
+    if half.lead() != planned[at].lead_due(@start) { return at }
   }
 
   none
