@@ -1163,6 +1163,21 @@ test "a rider who pulls out half a lap early leaves the turns as they were" {
   })
 }
 
+test "a mistyped command word closes a connection only before its first OK" {
+  with_two_laps(() => {
+    expect ask("UDNO final 2") == "ERR unknown there's no such command, so send HELP"
+    expect lines_of(ask("UNDO final 2"), "status") == ["approved, riding lap 2"]
+
+    expect send("refused", "SHOW nobody").starts_with("ERR missing ")
+    for connection in ["new", "refused"] {
+      reply = write_bytes(connection, "UDNO final 1\n", 1s)
+      expect reply.bytes()
+        == "ERR unknown there's no such command, so connect again and send HELP\n"
+      expect reply.is_closed()
+    }
+  })
+}
+
 test "races are listed and deleted" {
   with_server(() => {
     run(["NEW b", "NEW a", "CLONE a c", "DELETE b"])
