@@ -50,6 +50,30 @@ test "a line that isn't a command closes the connection, and the lines after it 
   })
 }
 
+table Typed  | line: Str     | reply_start: Str {
+  accepted   | "LIST"        | "OK"
+  blank      | " "           | ""
+  misused    | "LAP final"   | "ERR usage "
+  misnamed   | "SHOW nobody" | "ERR missing "
+  misspelled | "LSIT"        | "ERR unknown "
+  foreign    | "*1 é"        | "ERR unknown "
+}
+
+test "once a connection has had an OK, no slip closes it" (session: [Typed; 5]) {
+  with_server(() => {
+    expect send("other", "LIST") == "OK"
+    var has_had_ok = false
+    for typed in session {
+      reply = write_bytes("coach", "{typed.line}\n", 1s)
+      expect reply.bytes().starts_with(typed.reply_start)
+      expect reply.is_closed() == (typed is :misspelled | :foreign and not has_had_ok)
+      expect reply.bytes().contains("connect again") == reply.is_closed()
+      if reply.is_closed() { return }
+      if typed is :accepted { has_had_ok = true }
+    }
+  })
+}
+
 test "a line that's too long closes the connection" {
   with_server(() => {
     reply = write_bytes("coach", "NEW {"a".repeat(5_000)}\n", 1s)
