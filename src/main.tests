@@ -42,7 +42,7 @@ test "bad arguments are explained, and the connection stays open" {
   })
 }
 
-test "a line that isn't a command closes the connection, and the lines after it aren't run" {
+test "a first line that isn't a command closes the connection, and the lines after it aren't run" {
   with_server(() => {
     reply = write_bytes("stranger", "HELLO\nNEW final\n", 1s)
     expect reply.bytes().starts_with("ERR unknown ") and reply.is_closed()

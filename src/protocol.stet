@@ -76,7 +76,7 @@ pub fn parse(line: [u8]) -> Request {
   text = line.utf8_lossy().lower_ascii()
   words = text.words().list()
   verb = Verb.from_name(words.first() else "")
-    else fail Refusal(:unknown, "there's no such command, so connect again and send HELP")
+    else fail Refusal(:unknown, "there's no such command, so send HELP")
   match (verb, words[1..]) {
     (:help, []) => :help
     (:quit, []) => :quit

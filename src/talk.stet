@@ -21,11 +21,12 @@ pub const options: listener.Options = listener.Options {
 }
 
 pub fn handle_connection(edit connection: listener.Connection) {
+  var has_had_ok = false
   loop {
     connection.mark_idle()  // A shutdown doesn't wait for a connection that is between requests.
     line = connection.read_line(max_line_size)
     if line.trim().is_empty() { continue }
-    (reply, is_last) = reply_to(line)
+    (reply, is_last) = reply_to(line, edit has_had_ok)
     connection.send(reply)
     connection.flush()  // Or it would wait behind any requests that have already arrived.
     if is_last { return }
@@ -33,14 +34,18 @@ pub fn handle_connection(edit connection: listener.Connection) {
 }
 
 // Returns the reply, and whether to close the connection after it.
-fn reply_to(line: [u8]) -> (Text, Bool) {
+fn reply_to(line: [u8], edit has_had_ok: Bool) -> (Text, Bool) {
   {
     request = protocol.parse(line)
-    (respond(request) + "OK\n", request is :quit)
+    lines = respond(request)
+    has_had_ok = true
+    (lines + "OK\n", request is :quit)
   } catch e {
     match e {
-      // After an unknown command, the client may be speaking another protocol.
-      Refusal(refusal) => ("ERR {refusal.kind.name} {refusal.message}\n", refusal.kind is :unknown)
+      // A client that has never had an OK may be speaking another protocol.
+      Refusal(refusal) if refusal.kind is :unknown and not has_had_ok =>
+        ("ERR unknown there's no such command, so connect again and send HELP\n", true)
+      Refusal(refusal) => ("ERR {refusal.kind.name} {refusal.message}\n", false)
       listener.EndReason(reason) => fail reason
       error.Error(failure) => {
         Log.line("can't save a change: {failure}")
