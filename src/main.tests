@@ -1202,6 +1202,53 @@ test "a mistyped command word closes a connection only before its first OK" {
   })
 }
 
+fn with_uneven_turns(scenario: fn()) {
+  with_team(() => {
+    run(["PACE final 43 59", "TURNS final ann:4 bo:4 cy:4 di:1 out ann:3"])
+    scenario()
+  })
+}
+
+fn rider_names(shown: Str) -> List<Text> {
+  lines_of(shown, "rider").map(line => "{line.cut(' ').0}")
+}
+
+test "a new rider takes the place and turns of the one who was removed, but not their limit" {
+  with_uneven_turns(() => {
+    run(["LIMIT final ann 1 2", "REMOVE final ann"])
+    reply = ask("RIDER final eve 380 28")
+    expect lines_of(reply, "turns") == ["eve:4 bo:4 cy:4 di:1 out eve:3"]
+    expect lines_of(reply, "lowest") == ["eve:6.46 bo:7.76 cy:10.98 di:12.36 kJ"]
+    expect lines_of(reply, "breaks-limit").is_empty() and lines_of(reply, "status") == ["draft"]
+    expect rider_names(ask("SHOW final")) == ["eve", "bo", "cy", "di"]
+  })
+}
+
+test "empty places survive CLONE and a power failure, and are filled from the front" {
+  with_uneven_turns(() => {
+    run(["REMOVE final cy", "REMOVE final ann", "CLONE final s"])
+    power_loss()
+    start([])
+    for race in ["s", "final"] {
+      expect send("later", "RIDER {race} eve 380 28") == "status incomplete, with 3 of 4 riders\nOK"
+      reply = send("later", "RIDER {race} flo 430 22")
+      expect lines_of(reply, "turns") == ["eve:4 bo:4 flo:4 di:1 out eve:3"]
+      expect lines_of(reply, "lowest") == ["eve:6.46 bo:7.76 flo:10.98 di:12.36 kJ"]
+    }
+  })
+}
+
+test "when two coaches each replace a rider at once, the others keep their places" {
+  with_uneven_turns(() => {
+    swaps = [("ann", "eve"), ("cy", "flo")]
+    _ = simulate(only: [], () => tasks.map(swaps, ((leaving, joining)) => {
+      send(leaving, "REMOVE final {leaving}") + send(leaving, "RIDER final {joining} 400 25")
+    }))
+
+    expect rider_names(ask("SHOW final")).join(" ") is "eve bo flo di" | "flo bo eve di"
+  })
+}
+
 test "races are listed and deleted" {
   with_server(() => {
     run(["NEW b", "NEW a", "CLONE a c", "DELETE b"])
