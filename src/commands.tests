@@ -554,6 +554,40 @@ test "each figure of a rider is the last that was typed, or the default if none 
   }
 }
 
+type Squad = ann | bo | cy | di | eve | flo
+type Selection = pick(Squad) | leave_out(Squad) | reverse_order | clone
+
+test "a rider keeps their starting place, and a new one takes the first that's empty" (
+  steps: List<Selection>,
+) {
+  var race = Race(track.olympic)
+  var places: [Squad?; 4] = [none; 4]
+
+  // Ending with a full team shows where the empty places were.
+  for step in steps + Squad.all.map(who => Selection.pick(who)) {
+    match step {
+      :pick(who) => {
+        place = places.find(who) else places.find(none)
+        expect (send(edit race, "RIDER r {who.name} 400 20") is none) == (place is none)
+        if place is some(at) { places[at] = who }
+      }
+      :leave_out(who) => {
+        expect (send(edit race, "REMOVE r {who.name}") is not none) == places.has(who)
+        if places.find(who) is some(at) { places[at] = none }
+      }
+      :reverse_order => {
+        names = places.reversed().map(place => place?.name else "nobody")
+        expect (send(edit race, "ORDER r {names.join(" ")}") is none) == places.has(none)
+        if not places.has(none) { places.reverse() }
+      }
+      :clone => race = race.fresh_copy()
+    }
+
+    shown = words_after(send(edit race, "SHOW r") else "", "rider").map(words => words[0])
+    expect shown == places.filter_map(place => place.map(who => "{who.name}"))
+  }
+}
+
 test "the pace and turns that are shown, typed back, are the same plan" (
   course: Track,
   riders: [Rider; 4],
