@@ -23,10 +23,12 @@ None.
 15. A trial is abandoned only when I say `abandon`.
 16. While my leaders can still ride their turns, within the limits and with nobody running out, a
     pull-out that has already happened never changes them.
+17. REMOVE and RIDER never move another rider from their starting place.
 
 ## Other rules that a coach would notice
 - A new race has turns of one lap each at 50 km/h, until the coach drafts their own.
-- Turns belong to starting places, so ORDER and REMOVE give the same turns to other riders.
+- Turns belong to starting places, so ORDER gives the same turns to other riders.
+- A race that was saved short of riders, before places were kept, has its empty places at the back.
 - A plan lets a rider leave only from the front, at the end of a turn. DROP takes one from anywhere.
 - Nobody may skip a turn. Whoever comes to the front leads for at least half a lap, even after a drop.
 - In a trial the plan is approved whenever it holds and is within the limits, without asking.

@@ -37,8 +37,8 @@ pub type Command =
 
 table Verb | arguments: Str                 | purpose: Str {
   new      | "race [metres laps]"           | "begin a draft, of 4000 m in 16 laps by default"
-  rider    | "race name watts kJ [kg [m2]]" | "add a rider, or correct one"
-  remove   | "race name"                    | "take a rider off the team"
+  rider    | "race name watts kJ [kg [m2]]" | "add a rider in the first empty place, or correct one"
+  remove   | "race name"                    | "take a rider off the team, and leave their place empty"
   order    | "race name name name name"     | "set the starting order"
   limit    | "race name shortest longest"   | "limit a rider's turns, or lift that with none"
   pace     | "race km/h..."                 | "set the lap speeds, and repeat the last"

@@ -66,7 +66,13 @@ pub type Race {
   pub readonly plan: Plan,      // For the laps that are left.
   starting_plan: Plan? = none,  // What the trial began with.
   pub readonly stage: Stage = :drafting,
+
+  // The starting places that REMOVE has left empty. `riders` fill the others, from the front.
+  is_vacated: [Bool; team_size] = [false; team_size],
 } where riders.size <= team_size
+  // Every rider has a starting place. So in a full team, that's their position in `riders`.
+  claim @riders.size + @is_vacated.count(is_empty => is_empty) <= team_size
+
   // **Distance.** The laps that were ridden and the plan for the rest cover the race exactly.
   claim @ridden.size + @plan.pace.size == @track.laps
   claim if @starting_plan is some(whole) { whole.pace.size == @track.laps }
@@ -189,9 +195,9 @@ pub fn Race.new(track: Track) -> Race {
 // A new draft with the same team, and the plan as it was before any trial.
 pub fn Race.fresh_copy(self) -> Race {
   claim result.stage is :drafting and result.track == @track and result.riders == @riders
-  claim result.plan == (@starting_plan else @plan)
+  claim result.plan == (@starting_plan else @plan) and result.is_vacated == @is_vacated
 
-  Race { track: @track, riders: @riders, plan: @starting_plan else @plan }
+  Race { track: @track, riders: @riders, is_vacated: @is_vacated, plan: @starting_plan else @plan }
 }
 
 // Whether this race keeps all that had happened in an earlier version of it.
@@ -323,24 +329,33 @@ pub fn Race.rider_id(self, name: Name) -> RiderId {
 
 // ## The team
 
-// Adds a rider at the back, or corrects the one who has that name.
+// Who has this starting place, or none if it's empty.
+spec fn Race.rider_at(self, place: RiderId) -> Rider? {
+  if @is_vacated[place] { return none }
+  @riders.get(@is_vacated[..place].count(is_empty => not is_empty))
+}
+
+// Adds a rider in the first empty place, or corrects the one who has that name.
 pub fn Race.enter_rider(edit self, entry: Entry) {
-  spec place = (old @riders).find_where(each => each.name == entry.name)
-  spec at = place else old @riders.size
-  claim succeeds == (not old @has_started() and (place is not none or old @riders.size < 4))
+  spec was = (old @riders).first_where(each => each.name == entry.name)
+  claim succeeds == (not old @has_started() and (was is not none or old @riders.size < 4))
+
+  // **Places.** Just one changes: the rider's own, or the first empty one if `was` is none.
   claim if succeeds {
-    @riders
-      == if place is some(id) {
-        (old @riders).with_item_at(id, @riders[at])
+    every place in 0..team_size {
+      is_theirs = (old self).rider_at(place) == was
+        and every earlier in 0..place { (old self).rider_at(earlier) != was }
+      if is_theirs {
+        @rider_at(place)?.name == entry.name
       } else {
-        old @riders + [@riders[at]]
+        @rider_at(place) == (old self).rider_at(place)
       }
+    }
   }
 
   // A figure that's left out stays as it was, and only a new rider gets the default.
   claim if succeeds {
-    was = (old @riders).get(at)
-    @riders[at] == Rider {
+    @riders.first_where(each => each.name == entry.name) == Rider {
       name: entry.name,
       power: entry.power,
       reserve: entry.reserve,
@@ -358,7 +373,10 @@ pub fn Race.enter_rider(edit self, entry: Entry) {
       fail Refusal(:full, "the team has four riders, so REMOVE one first")
     }
 
-    @riders.push(entry.new_rider())
+    // No place before the first empty one is vacated, so it's the position in `riders` too.
+    place = min(@is_vacated.find(true) else team_size, @riders.size)
+    @is_vacated[place] = false
+    @riders.insert(place, entry.new_rider())
   }
 
   @withdraw_approval()
@@ -368,9 +386,19 @@ pub fn Race.remove_rider(edit self, name: Name) {
   claim succeeds == (not old @has_started() and (old @riders).any(rider => rider.name == name))
   claim if succeeds { @riders == (old @riders).filter(rider => rider.name != name) }
 
+  // **Places.** Theirs is left empty, and everyone else keeps their own.
+  claim if succeeds {
+    every place in 0..team_size {
+      was = (old self).rider_at(place)
+      @rider_at(place) == if was?.name == name { none } else { was }
+    }
+  }
+
   @check_not_started()
   id = @rider_id(name)
   @withdraw_approval()
+  places = [0, 1, 2, 3].filter(place => not @is_vacated[place])
+  @is_vacated[places[id]] = true
   _ = @riders.remove(id)
 }
 
