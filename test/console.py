@@ -32,6 +32,11 @@ class Coach:
         self.slowest = max(self.slowest, time.monotonic() - began)
         return reply
 
+    def refusal(self, request):
+        self.stream.write(request + "\n")
+        self.stream.flush()
+        return self.stream.readline()
+
     def read_reply(self, request):
         reply = {}
         while (line := self.stream.readline()) != "OK\n":
@@ -116,6 +121,24 @@ def find_the_fastest_in_time(turn_limit):
     coach.ask("DELETE fast")
 
 
+def give_up_on_a_race_that_keeps_changing():
+    coach, other = Coach(), Coach()
+    coach.draft("busy", "6000 24", "43 55")
+    turns = other.ask("PACE busy 43 54.99")["turns"]
+    with ThreadPoolExecutor(1) as pool:
+        refusal = pool.submit(coach.refusal, "FASTEST busy")
+        for hundredths in range(5500, 5800):
+            time.sleep(0.1)
+            other.ask(f"PACE busy 43 {hundredths / 100}")
+            if refusal.done():
+                break
+        assert refusal.done(), "FASTEST had no answer after 30 s of new paces"
+    assert refusal.result().startswith("ERR busy "), refusal.result()
+    assert coach.ask("SHOW busy")["turns"] == turns
+    assert "runs-out" not in coach.ask("FASTEST busy")
+    coach.ask("DELETE busy")
+
+
 def plan_a_final(number):
     coach = Coach()
     coach.draft(f"final-{number}", "4000 16", "43 60.5")
@@ -153,6 +176,7 @@ try:
     for turn_limit in ["none", "0.5 4"]:
         answer_in_time(turn_limit)
         find_the_fastest_in_time(turn_limit)
+    give_up_on_a_race_that_keeps_changing()
     paste_several_requests()
     with ThreadPoolExecutor(40) as pool:
         assert len(set(pool.map(plan_a_final, range(40)))) == 1
