@@ -1,6 +1,6 @@
 // These tests run the real main on a simulated network, disk and clock.
 import tasks
-import server/scenarios { power_loss, start, write_bytes }
+import server/scenarios { power_loss, set_disk_fault, start, write_bytes }
 
 with scenarios
 
@@ -1246,6 +1246,29 @@ test "when two coaches each replace a rider at once, the others keep their place
     }))
 
     expect rider_names(ask("SHOW final")).join(" ") is "eve bo flo di" | "flo bo eve di"
+  })
+}
+
+test "only FASTEST and ADOPT give up on a race that keeps changing, at the third change" {
+  request = each("FASTEST final", "ADOPT final", "EASE final", "LAP final 1 21", "DROP final di")
+  changes = each(2, 3, 8)
+  with_trial(() => {
+    turns = lines_of(ask("SHOW final"), "turns")
+
+    // Work takes no time here, so a slow disk keeps these paces in line. One gets in under each
+    // try.
+    set_disk_fault(:slow(200ms))
+    for i in 0..changes { _ = write_bytes("other-{i}", "PACE final 5{i}\n", 1ms) }
+    reply = ask(request)
+    set_disk_fault(:ok)
+
+    shown = ask("SHOW final")
+    if changes >= 3 and request is "FASTEST final" | "ADOPT final" {
+      expect reply == "ERR busy the race kept changing during the search, so try again"
+      expect lines_of(shown, "turns") == turns
+    } else {
+      expect reply.ends_with("\nOK")
+    }
   })
 }
 

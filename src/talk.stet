@@ -91,6 +91,9 @@ fn respond(request: Request) -> Text {
 // store's change, where it would hold up every other race. It runs again if someone else got in
 // first.
 fn change_race(name: Name, command: Command) -> Text {
+  // Other coaches can't keep a long search from being answered.
+  claim if command is :adopt | :fastest(_) { commands.apply.calls.size <= 3 }
+
   loop {
     before = database.state().race(name)
     after =
