@@ -52,6 +52,7 @@ None.
   below zero counts as empty from there. Approval judges only the laps that are left, so a trial can
   be approved with all four riders overdrawn.
 - "overdrawn" adds up how far below zero a rider's modeled reserve went in the laps that were ridden.
+- "ERR busy" counts a change only if the race is still different when a try ends.
 - Any user of the machine can change a race, or DELETE one in mid-trial.
 - A pace is in hundredths of a km/h, even after EASE, so typing back the pace and turns that are
   shown gives the same plan.

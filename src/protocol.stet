@@ -44,9 +44,9 @@ table Verb | arguments: Str                 | purpose: Str {
   pace     | "race km/h..."                 | "set the lap speeds, and repeat the last"
   turns    | "race [out] name:laps..."      | "set the turns, with out where the leader leaves"
   suggest  | "race"                         | "look for better turns"
-  adopt    | "race"                         | "take the suggested turns"
+  adopt    | "race"                         | "take the suggested turns (or ERR busy if the race keeps changing)"
   ease     | "race"                         | "slow the pace until the turns hold"
-  fastest  | "race [kJ]"                    | "take the fastest pace and turns that leave that much"
+  fastest  | "race [kJ]"                    | "take the fastest pace and turns that leave that much (or ERR busy)"
   approve  | "race"                         | "approve a plan in which nobody runs out"
   start    | "race"                         | "begin a trial of the approved plan"
   lap      | "race number seconds [turns]"  | "fix a lap, and revise the turns after it"

@@ -13,6 +13,7 @@ pub type Kind =
   | stage       // The command doesn't apply before, during or after a trial.
   | lap         // That isn't the next lap, or one that can be taken back.
   | abandon     // The drop would end the trial, and didn't say abandon.
+  | busy        // The race changed under each of FASTEST's or ADOPT's tries.
   | full        // There's no room for another race or rider.
 
 pub data Refusal { kind: Kind, message: Text }
