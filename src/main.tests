@@ -14,6 +14,17 @@ fn send(connection: Str, request: Str) -> Text {
 
 fn ask(request: Str) -> Text { send("coach", request) }
 
+// Has several coaches act at once, in an order that varies from run to run. `act` is given a
+// coach's number and their own connection.
+fn at_once(coaches: Size, act: fn(Int, Str) -> Text) -> List<Text> {
+  simulate(only: [], () => tasks.map_index(coaches, number => act(number, "coach-{number}")))
+}
+
+// Sends each request from a coach of its own, and returns the replies in the order of the requests.
+fn send_at_once(requests: [Str]) -> List<Text> {
+  at_once(requests.size, (number, connection) => send(connection, requests[number]))
+}
+
 test "a race survives a power failure" {
   with_server(() => {
     expect ask("NEW final") == "OK"
@@ -25,7 +36,7 @@ test "a race survives a power failure" {
 
 test "when two coaches take a name at once, only one gets it" {
   with_server(() => {
-    replies = simulate(only: [], () => tasks.map_index(2, i => send("coach-{i}", "NEW final")))
+    replies = send_at_once(["NEW final", "NEW final"])
     expect replies.sorted() == ["ERR exists there's already a race called final", "OK"]
   })
 }
@@ -146,10 +157,7 @@ test "a rider's figures have to be in range" {
 test "when five riders are entered at once, four get a place" {
   with_server(() => {
     run(["NEW final"])
-    replies = simulate(
-      only: [],
-      () => tasks.map_index(5, i => send("coach-{i}", "RIDER final r{i} 400 20")),
-    )
+    replies = at_once(5, (number, connection) => send(connection, "RIDER final r{number} 400 20"))
     expect replies.count(reply => reply.starts_with("ERR full ")) == 1
     expect lines_of(ask("SHOW final"), "rider").size == 4
   })
@@ -280,10 +288,7 @@ test "a change withdraws the approval, and a refused one doesn't" {
 
 test "an approval that races with a faster pace never covers it" {
   with_team(() => {
-    _ = simulate(
-      only: [],
-      () => tasks.map(["APPROVE final", "PACE final 70"], request => send(request, request)),
-    )
+    _ = send_at_once(["APPROVE final", "PACE final 70"])
     expect status() == "draft"
   })
 }
@@ -353,8 +358,7 @@ test "adopting turns doesn't undo what another coach changes meanwhile" {
   with_server(() => {
     run(["NEW final 500 2"])
     enter_team()
-    requests = ["ADOPT final", "PACE final 45 62", "RIDER final di 300 10"]
-    _ = simulate(only: [], () => tasks.map(requests, request => send(request, request)))
+    _ = send_at_once(["ADOPT final", "PACE final 45 62", "RIDER final di 300 10"])
     shown = ask("SHOW final")
     expect lines_of(shown, "pace") == ["45 62"]
     expect lines_of(shown, "rider")[3].starts_with("di 300 W")
@@ -451,8 +455,7 @@ test "a lap that empties a rider is accepted, and only a plan that spares them i
 
 test "when two timekeepers send the same lap, it's counted once" {
   with_trial(() => {
-    replies =
-      simulate(only: [], () => tasks.map_index(2, i => send("keeper-{i}", "LAP final 1 21")))
+    replies = send_at_once(["LAP final 1 21", "LAP final 1 21"])
     expect replies.count(reply => reply == "ERR lap the next lap is 2") == 1
     expect lines_of(ask("SHOW final"), "lap") == ["1 21.000 ann:1"]
   })
@@ -506,8 +509,7 @@ test "a lap and a drop that are sent at once both count, in one order or the oth
   with_trial(() => {
     lap_first = chart_after("a", ["LAP # 1 21", "DROP # ann"])
     drop_first = chart_after("b", ["DROP # ann", "LAP # 1 21"])
-    requests = ["LAP final 1 21", "DROP final ann"]
-    replies = simulate(only: [], () => tasks.map(requests, request => send(request, request)))
+    replies = send_at_once(["LAP final 1 21", "DROP final ann"])
     expect replies.all(reply => reply.ends_with("\nOK"))
     expect [lap_first, drop_first].has(ask("CHART final"))
   })
@@ -829,8 +831,7 @@ test "a leader who is dropped under their shortest breaks nothing" {
 
 test "an approval that races with a tighter limit never covers it" {
   with_limits(() => {
-    requests = ["APPROVE final", "LIMIT final cy 1 1.5"]
-    _ = simulate(only: [], () => tasks.map(requests, request => send(request, request)))
+    _ = send_at_once(["APPROVE final", "LIMIT final cy 1 1.5"])
     expect status() == "draft"
   })
 }
@@ -933,8 +934,7 @@ test "FASTEST doesn't undo a limit that another coach sets meanwhile" {
   with_server(() => {
     run(["NEW final 500 2"])
     enter_team()
-    requests = ["FASTEST final", "LIMIT final ann 2 2"]
-    _ = simulate(only: [], () => tasks.map(requests, request => send(request, request)))
+    _ = send_at_once(["FASTEST final", "LIMIT final ann 2 2"])
     shown = ask("SHOW final")
     expect lines_of(shown, "limit") == ["ann 2 2"] and lines_of(shown, "pace") != ["50 50"]
   })
@@ -1072,7 +1072,7 @@ test "UNDO never brings a dropped rider back" {
 test "when two timekeepers take back the same lap, only that lap is lost" {
   with_trial(() => {
     run(["LAP final 1 21", "LAP final 2 12.5"])
-    replies = simulate(only: [], () => tasks.map_index(2, i => send("keeper-{i}", "UNDO final 2")))
+    replies = send_at_once(["UNDO final 2", "UNDO final 2"])
     expect replies.count(reply => reply == "ERR lap the last lap is 1") == 1
     expect lines_of(ask("SHOW final"), "lap") == ["1 21.000 ann:1"]
   })
@@ -1084,8 +1084,7 @@ test "an UNDO that races with the next lap or a drop comes wholly before it, or 
     undo_first = chart_after("a", if other.starts_with("DROP") { [other] } else { [] })
     undo_last = chart_after("b", ["LAP # 1 21", other])
     run(["LAP final 1 21"])
-    requests: List<Text> = ["UNDO final 1", other.replace("#", "final")]
-    replies = simulate(only: [], () => tasks.map(requests, request => send(request, request)))
+    replies = send_at_once(["UNDO final 1", other.replace("#", "final")])
     expect ask("CHART final") == if replies[0].ends_with("\nOK") { undo_first } else { undo_last }
   })
 }
@@ -1147,8 +1146,7 @@ test "dropping a rider who is called abandon doesn't end a trial unasked" {
 
 test "when two coaches each drop a rider at once, the trial goes on" {
   with_trial(() => {
-    requests = ["DROP final cy", "DROP final di"]
-    replies = simulate(only: [], () => tasks.map(requests, request => send(request, request)))
+    replies = send_at_once(["DROP final cy", "DROP final di"])
     expect replies.count(reply => reply.starts_with("ERR abandon ")) == 1
     expect status() == "approved, riding lap 1"
   })
@@ -1241,9 +1239,10 @@ test "empty places survive CLONE and a power failure, and are filled from the fr
 test "when two coaches each replace a rider at once, the others keep their places" {
   with_uneven_turns(() => {
     swaps = [("ann", "eve"), ("cy", "flo")]
-    _ = simulate(only: [], () => tasks.map(swaps, ((leaving, joining)) => {
-      send(leaving, "REMOVE final {leaving}") + send(leaving, "RIDER final {joining} 400 25")
-    }))
+    _ = at_once(2, (number, connection) => {
+      (leaving, joining) = swaps[number]
+      send(connection, "REMOVE final {leaving}") + send(connection, "RIDER final {joining} 400 25")
+    })
 
     expect rider_names(ask("SHOW final")).join(" ") is "eve bo flo di" | "flo bo eve di"
   })
@@ -1282,10 +1281,7 @@ test "races are listed and deleted" {
 
 test "a change that races with a deletion doesn't bring the race back" {
   with_team(() => {
-    _ = simulate(
-      only: [],
-      () => tasks.map(["PACE final 55", "DELETE final"], request => send(request, request)),
-    )
+    _ = send_at_once(["PACE final 55", "DELETE final"])
     expect ask("LIST") == "OK"
   })
 }
