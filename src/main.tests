@@ -1,29 +1,18 @@
 // These tests run the real main on a simulated network, disk and clock.
-import tasks
 import server/scenarios { power_loss, set_disk_fault, start, write_bytes }
+import ./scenes/coach {
+  ask, at_once, chart_after, lines_of, run, send, send_at_once, show_and_chart, status,
+}
+import ./scenes/setups {
+  enter_team, even_turns, lap_2_reply, ride_on_schedule, turns_without_ann,
+  with_full_trial_after_lap_1, with_full_trial_after_lap_2, with_limited_draft,
+  with_limited_trial_after_lap_1, with_pull_out_draft, with_short_trial, with_stretched_team,
+  with_team,
+}
 
 with scenarios
 
-fn with_server(scenario: fn()) { scenarios.run(main, settings: ["--port", "8090"], scenario) }
-
-// Sends a request on the named connection, which stays open. Returns the reply, which is empty if
-// there wasn't one.
-fn send(connection: Str, request: Str) -> Text {
-  write_bytes(connection, "{request}\n", 10s).bytes().utf8_lossy().trim_end()
-}
-
-fn ask(request: Str) -> Text { send("coach", request) }
-
-// Has several coaches act at once, in an order that varies from run to run. `act` is given a
-// coach's number and their own connection.
-fn at_once(coaches: Size, act: fn(Int, Str) -> Text) -> List<Text> {
-  simulate(only: [], () => tasks.map_index(coaches, number => act(number, "coach-{number}")))
-}
-
-// Sends each request from a coach of its own, and returns the replies in the order of the requests.
-fn send_at_once(requests: [Str]) -> List<Text> {
-  at_once(requests.size, (number, connection) => send(connection, requests[number]))
-}
+pub fn with_server(scenario: fn()) { scenarios.run(main, settings: ["--port", "8090"], scenario) }
 
 test "a race survives a power failure" {
   with_server(() => {
@@ -100,25 +89,6 @@ test "a connection is closed after four hours of silence, and not before" {
   })
 }
 
-// Sends each request, which has to be accepted.
-fn run(requests: [Str]) {
-  for request in requests { expect ask(request).lines().last() == "OK" }
-}
-
-// The lines of the reply that begin with `word`, without that word.
-fn lines_of(reply: Str, word: Str) -> List<Text> {
-  reply.lines().filter_map(line => line.strip_prefix("{word} ").map(rest => "{rest}"))
-}
-
-fn enter_team() {
-  run([
-    "RIDER final ann 380 28",
-    "RIDER final bo 400 24",
-    "RIDER final cy 430 22",
-    "RIDER final di 370 20",
-  ])
-}
-
 test "riders are entered, corrected, replaced and put in order" {
   with_server(() => {
     run(["NEW final"])
@@ -163,14 +133,6 @@ test "when five riders are entered at once, four get a place" {
   })
 }
 
-fn with_team(scenario: fn()) {
-  with_server(() => {
-    run(["NEW final"])
-    enter_team()
-    scenario()
-  })
-}
-
 test "the last speed of a pace holds to the finish" {
   with_server(() => {
     run(["NEW short 1000 4"])
@@ -210,8 +172,6 @@ test "turns are taken only if they fit the distance and the rotation" {
   })
 }
 
-const even_turns = "ann:2 bo:2 cy:2 di:2 ann:2 bo:2 cy:2 di:2"
-
 test "each change is answered with who would run out" {
   with_team(() => {
     run(["PACE final 43 60.5"])
@@ -244,8 +204,6 @@ test "the chart has a row for each half lap" {
     ]
   })
 }
-
-fn status() -> Text { lines_of(ask("SHOW final"), "status").join("") }
 
 test "a plan is approved only if nobody runs out" {
   with_team(() => {
@@ -309,29 +267,8 @@ test "a suggestion changes nothing until it's adopted" {
   })
 }
 
-// Riders, a pace that very few turns can hold, and the first lap of some that do.
-const uneven_teams: List<(Text, Text, Text)> = [
-  ("a 327 34 86 0.2, b 431 34 80 0.24, c 364 34 88 0.18, d 425 32 94 0.2", "43 64.1", "a:1"),
-  ("a 405 33 88 0.25, b 300 31 96 0.25, c 378 18 97 0.23, d 311 23 83 0.25", "43 56.62", "a:1"),
-  (
-    "a 302 24 95 0.18, b 432 27 82 0.25, c 306 35 88 0.24, d 378 29 91 0.22",
-    "43 59.54",
-    "a:0.5 b:0.5",
-  ),
-]
-
-// The scenario is given the team's pace and first lap.
-fn with_uneven_team(scenario: fn(Str, Str)) {
-  (riders, pace, first_lap) = uneven_teams[each(0..3)]
-  with_server(() => {
-    run(["NEW final"])
-    for rider in riders.split(',') { run(["RIDER final {rider}"]) }
-    scenario(pace, first_lap)
-  })
-}
-
 test "an uneven team at its limit is given turns that hold" {
-  with_uneven_team((pace, _) => {
+  with_stretched_team((pace, _) => {
     run(["PACE final {pace}"])
     expect lines_of(ask("SUGGEST final"), "runs-out") == []
     expect lines_of(ask("ADOPT final"), "runs-out") == []
@@ -340,7 +277,7 @@ test "an uneven team at its limit is given turns that hold" {
 }
 
 test "an uneven team that's taken to its limit in a trial gets a revision that holds" {
-  with_uneven_team((pace, first_lap) => {
+  with_stretched_team((pace, first_lap) => {
     run(["APPROVE final", "START final", "PACE final {pace}"])
     expect lines_of(ask("LAP final 1 20.93 {first_lap}"), "status") == ["approved, riding lap 2"]
   })
@@ -365,23 +302,8 @@ test "adopting turns doesn't undo what another coach changes meanwhile" {
   })
 }
 
-// A trial of four laps has started, with a plan that holds.
-fn with_trial(scenario: fn()) {
-  with_server(() => {
-    run(["NEW final 1000 4"])
-    enter_team()
-    run([
-      "PACE final 43 60",
-      "TURNS final ann:1.5 bo:1 cy:1 di:0.5",
-      "APPROVE final",
-      "START final",
-    ])
-    scenario()
-  })
-}
-
 test "a trial fixes each lap, and ends with the third rider's time" {
-  with_trial(() => {
+  with_short_trial(() => {
     expect lines_of(ask("LAP final 1 21.5"), "status") == ["approved, riding lap 2"]
     expect lines_of(ask("LAP final 2 15.25 ann:0.5 bo:0.5"), "finish")[0].starts_with("1:06.750 ")
     run(["LAP final 3 15 cy:0.5 di:0.5"])
@@ -404,7 +326,7 @@ test "a trial fixes each lap, and ends with the third rider's time" {
 }
 
 test "a lap is refused if it's repeated, skipped, impossible or out of order" {
-  with_trial(() => {
+  with_short_trial(() => {
     run(["LAP final 1 21"])
     before = ask("SHOW final")
     for (lap, reply) in [
@@ -443,7 +365,7 @@ test "a trial needs an approved plan" {
 }
 
 test "a lap that empties a rider is accepted, and only a plan that spares them is approved" {
-  with_trial(() => {
+  with_short_trial(() => {
     run(["PACE final 90"])
     reply = ask("LAP final 1 10")
     expect lines_of(reply, "overdrawn").map(line => line.cut(' ').0) == ["ann", "bo", "cy", "di"]
@@ -454,7 +376,7 @@ test "a lap that empties a rider is accepted, and only a plan that spares them i
 }
 
 test "when two timekeepers send the same lap, it's counted once" {
-  with_trial(() => {
+  with_short_trial(() => {
     replies = send_at_once(["LAP final 1 21", "LAP final 1 21"])
     expect replies.count(reply => reply == "ERR lap the next lap is 2") == 1
     expect lines_of(ask("SHOW final"), "lap") == ["1 21.000 ann:1"]
@@ -462,7 +384,7 @@ test "when two timekeepers send the same lap, it's counted once" {
 }
 
 test "whatever fails, a lap is saved with its revised plan or not at all, and a confirmed one is kept" {
-  with_trial(() => {
+  with_short_trial(() => {
     before = ask("SHOW final")
     reply = simulate(() => send("keeper", "LAP final 1 21 ann:0.5 bo:0.5"))
     after = send("reader", "SHOW final")
@@ -477,7 +399,7 @@ test "whatever fails, a lap is saved with its revised plan or not at all, and a 
 }
 
 test "a dropped rider leaves the rotation for good" {
-  with_trial(() => {
+  with_short_trial(() => {
     run(["LAP final 1 21"])
     reply = ask("DROP final bo")
     expect not reply.contains("bo") and lines_of(reply, "status") == ["approved, riding lap 2"]
@@ -491,22 +413,14 @@ test "a dropped rider leaves the rotation for good" {
 }
 
 test "when the leader drops, the next rider has to take a turn" {
-  with_trial(() => {
+  with_short_trial(() => {
     run(["LAP final 1 21", "DROP final ann"])
     expect ask("TURNS final cy:3") == "ERR rotation turn 1 belongs to bo"
   })
 }
 
-// Runs the requests, which name the race as #, on a new trial of the same plan. Returns the trial's
-// chart, which has every leader and reserve.
-fn chart_after(race: Str, requests: [Str]) -> Text {
-  run(["CLONE final {race}", "APPROVE {race}", "START {race}"])
-  for request in requests { run([request.replace("#", race)]) }
-  ask("CHART {race}")
-}
-
 test "a lap and a drop that are sent at once both count, in one order or the other" {
-  with_trial(() => {
+  with_short_trial(() => {
     lap_first = chart_after("a", ["LAP # 1 21", "DROP # ann"])
     drop_first = chart_after("b", ["DROP # ann", "LAP # 1 21"])
     replies = send_at_once(["LAP final 1 21", "DROP final ann"])
@@ -516,7 +430,7 @@ test "a lap and a drop that are sent at once both count, in one order or the oth
 }
 
 test "after a power failure, a trial goes on from the same reserves, speed and order" {
-  with_trial(() => {
+  with_short_trial(() => {
     unbroken = chart_after("a", ["LAP # 1 19.5", "DROP # ann", "LAP # 2 14"])
     run(["LAP final 1 19.5", "DROP final ann"])
     power_loss()
@@ -528,7 +442,7 @@ test "after a power failure, a trial goes on from the same reserves, speed and o
 }
 
 test "a planned pull-out is called off when someone else drops first" {
-  with_trial(() => {
+  with_short_trial(() => {
     reply = ask("TURNS final ann:1 out bo:3")
     expect lines_of(reply, "finish")[0].contains("with 3 riders")
     expect not lines_of(ask("DROP final di"), "turns")[0].contains("out")
@@ -536,7 +450,7 @@ test "a planned pull-out is called off when someone else drops first" {
 }
 
 test "losing a second rider ends the trial with no time" {
-  with_trial(() => {
+  with_short_trial(() => {
     run(["LAP final 1 21 ann:0.5 out bo:0.5"])
     expect ask("DROP final ann") == "ERR missing ann is already out"
     expect ask("DROP final cy abandon") == "status abandoned, with fewer than three riders\nOK"
@@ -549,24 +463,8 @@ test "losing a second rider ends the trial with no time" {
   })
 }
 
-// The first of 16 laps has been ridden on schedule, in turns of two laps each that hold. The
-// scenario is given that lap's reply.
-fn with_even_trial(scenario: fn(Str)) {
-  with_team(() => {
-    run(["PACE final 43 59", "TURNS final {even_turns}", "APPROVE final", "START final"])
-    scenario(ask("LAP final 1 20.93"))
-  })
-}
-
-fn ride_on_schedule(last_lap: Int) {
-  for lap in 2..=last_lap {
-    reply = ask("LAP final {lap} 15.254")
-    expect reply.ends_with("\nOK") and lines_of(reply, "revised").is_empty()
-  }
-}
-
 test "a team that rides its approved turns is saved with them" {
-  with_even_trial(reply => {
+  with_full_trial_after_lap_1(reply => {
     expect lines_of(reply, "turns") == ["ann:1 bo:2 cy:2 di:2 ann:2 bo:2 cy:2 di:2"]
     expect lines_of(reply, "lowest") == ["ann:11.48 bo:9.31 cy:12.26 di:3.47 kJ"]
     expect lines_of(reply, "revised").is_empty()
@@ -579,7 +477,7 @@ test "a team that rides its approved turns is saved with them" {
 }
 
 test "losing a rider who has no turn left keeps the turns, and the trial" {
-  with_even_trial(_ => {
+  with_full_trial_after_lap_1(_ => {
     ride_on_schedule(12)
     reply = ask("DROP final ann")
     expect lines_of(reply, "status") == ["approved, riding lap 13"]
@@ -590,7 +488,7 @@ test "losing a rider who has no turn left keeps the turns, and the trial" {
 }
 
 test "a fast lap with an early changeover keeps the turns, though better ones are on offer" {
-  with_even_trial(_ => {
+  with_full_trial_after_lap_1(_ => {
     reply = ask("LAP final 2 14.5 bo:1")
     expect lines_of(reply, "turns") == ["bo:2 cy:2 di:2 ann:2 bo:2 cy:2 di:2"]
     expect lines_of(reply, "status") == ["approved, riding lap 3"]
@@ -603,7 +501,7 @@ test "a fast lap with an early changeover keeps the turns, though better ones ar
 }
 
 test "a lap revises turns that no longer hold, and says from which lap" {
-  with_even_trial(_ => {
+  with_full_trial_after_lap_1(_ => {
     expect lines_of(ask("PACE final 60.5"), "runs-out")[0].starts_with("di ")
     reply = ask("LAP final 2 14.876")
     expect lines_of(reply, "turns") == ["bo:3 cy:3.5 di:1.5 ann:3 out bo:1 cy:2"]
@@ -613,7 +511,7 @@ test "a lap revises turns that no longer hold, and says from which lap" {
 }
 
 test "losing the rider whose turn is next revises the turns, and says so" {
-  with_even_trial(_ => {
+  with_full_trial_after_lap_1(_ => {
     ride_on_schedule(2)
     reply = ask("DROP final bo")
     expect not lines_of(reply, "turns")[0].contains("bo")
@@ -622,7 +520,7 @@ test "losing the rider whose turn is next revises the turns, and says so" {
 }
 
 test "calling off a pull-out is a revision, even if the leaders stay the same" {
-  with_trial(() => {
+  with_short_trial(() => {
     run(["TURNS final ann:3.5 out bo:0.5", "LAP final 1 21", "LAP final 2 16", "LAP final 3 16"])
     run(["PACE final 30"])
     reply = ask("DROP final di")
@@ -632,7 +530,7 @@ test "calling off a pull-out is a revision, even if the leaders stay the same" {
 }
 
 test "a trial that no turns can save is eased until it holds" {
-  with_trial(() => {
+  with_short_trial(() => {
     run(["PACE final 80"])
     expect lines_of(ask("LAP final 1 20"), "status") == ["unapproved, riding lap 2"]
     reply = ask("EASE final")
@@ -657,7 +555,7 @@ test "the fastest pace isn't shown as one that PACE refuses" {
 }
 
 test "a clone of a trial is a draft of the plan that it began with" {
-  with_trial(() => {
+  with_short_trial(() => {
     run(["LAP final 1 22", "DROP final cy"])
     trial = ask("SHOW final")
     run(["CLONE final again"])
@@ -669,23 +567,8 @@ test "a clone of a trial is a draft of the plan that it began with" {
   })
 }
 
-// A draft in turns of two laps each, which hold and are within these limits.
-fn with_limits(scenario: fn()) {
-  with_team(() => {
-    run([
-      "PACE final 43 59",
-      "TURNS final {even_turns}",
-      "LIMIT final ann 1.5 2.5",
-      "LIMIT final bo 1 2",
-      "LIMIT final cy 1 3",
-      "LIMIT final di 1 2",
-    ])
-    scenario()
-  })
-}
-
 test "a limit is two lengths in whole or half laps, for a rider on the team" {
-  with_limits(() => {
+  with_limited_draft(() => {
     before = ask("SHOW final")
     for figures in ["3 2", "0 2", "1.25 2", "1 2.2", "1 40.5", "-1 2", "2", "", "1 2 3", "none 2"] {
       expect ask("LIMIT final ann {figures}").starts_with("ERR usage ")
@@ -700,7 +583,7 @@ test "a limit is two lengths in whole or half laps, for a rider on the team" {
 }
 
 test "a limit stays with its rider, and goes with them" {
-  with_limits(() => {
+  with_limited_draft(() => {
     run([
       "ORDER final di cy bo ann",
       "RIDER final ann 385 28",
@@ -718,7 +601,7 @@ test "a limit stays with its rider, and goes with them" {
 }
 
 test "a limit can be set until the trial is over" {
-  with_trial(() => {
+  with_short_trial(() => {
     before = ask("LAP final 1 21")
     expect ask("LIMIT final bo 1 2") == before
     expect ask("SHOW final").contains("\nlimit bo 1 2\nlap 1 ")
@@ -730,7 +613,7 @@ test "a limit can be set until the trial is over" {
 const unlimited_turns = "ann:0.5 bo:3 cy:4 di:1.5 ann:4.5 out bo:1 cy:1.5"
 
 test "turns that break a limit are accepted and listed, but never approved" {
-  with_limits(() => {
+  with_limited_draft(() => {
     run(["PACE final 43 62.2"])
     reply = ask("TURNS final {unlimited_turns}")
     expect lines_of(reply, "runs-out").is_empty()
@@ -747,7 +630,7 @@ test "turns that break a limit are accepted and listed, but never approved" {
 }
 
 test "the last turn may be under the shortest, but not over the longest" {
-  with_limits(() => {
+  with_limited_draft(() => {
     reply = ask("TURNS final ann:2 bo:2 cy:3 di:2 ann:2.5 bo:2 cy:2 di:0.5")
     expect lines_of(reply, "breaks-limit").is_empty()
     run(["APPROVE final"])
@@ -756,16 +639,8 @@ test "the last turn may be under the shortest, but not over the longest" {
   })
 }
 
-// The first lap of that draft has been ridden on schedule.
-fn with_limited_trial(scenario: fn()) {
-  with_limits(() => {
-    run(["APPROVE final", "START final", "LAP final 1 20.93"])
-    scenario()
-  })
-}
-
 test "a leader who is past their longest may change at once, but not stay on" {
-  with_limited_trial(() => {
+  with_limited_trial_after_lap_1(() => {
     ride_on_schedule(2)
     reply = ask("LAP final 3 15.254 ann:1")
     expect lines_of(reply, "turns") == ["bo:1 cy:2 di:2 ann:2 bo:2 cy:2 di:2"]
@@ -779,14 +654,14 @@ test "a leader who is past their longest may change at once, but not stay on" {
 }
 
 test "a leader who is under their shortest has to stay on" {
-  with_limited_trial(() => {
+  with_limited_trial_after_lap_1(() => {
     turns = each("bo:2 cy:2 di:2 ann:2 bo:2 cy:3 di:2", "out bo:2 cy:3 di:2 bo:2 cy:3 di:1 bo:2")
     expect lines_of(ask("TURNS final {turns}"), "breaks-limit") == ["ann:1"]
   })
 }
 
 test "turns within the limits are suggested, even if someone then runs out" {
-  with_limits(() => {
+  with_limited_draft(() => {
     run(["PACE final 43 62.2", "TURNS final {unlimited_turns}"])
     suggestion = ask("SUGGEST final")
     expect lines_of(suggestion, "gain")[0].starts_with("-")
@@ -798,7 +673,7 @@ test "turns within the limits are suggested, even if someone then runs out" {
 }
 
 test "a lap revises turns that would now keep the leader on for too long" {
-  with_limited_trial(() => {
+  with_limited_trial_after_lap_1(() => {
     reply = ask("LAP final 2 14.5 bo:1")
     first = lines_of(reply, "turns")[0].words().list()[0]
     expect first is "bo:0.5" | "bo:1" or not first.starts_with("bo:")
@@ -808,7 +683,7 @@ test "a lap revises turns that would now keep the leader on for too long" {
 }
 
 test "a tighter limit leaves a trial's turns alone, until a lap revises them" {
-  with_limited_trial(() => {
+  with_limited_trial_after_lap_1(() => {
     ride_on_schedule(2)
     limited = ask("LIMIT final cy 1 1.5")
     expect lines_of(limited, "turns") == ["bo:2 cy:2 di:2 ann:2 bo:2 cy:2 di:2"]
@@ -822,7 +697,7 @@ test "a tighter limit leaves a trial's turns alone, until a lap revises them" {
 }
 
 test "a leader who is dropped under their shortest breaks nothing" {
-  with_limited_trial(() => {
+  with_limited_trial_after_lap_1(() => {
     reply = ask("DROP final ann")
     expect lines_of(reply, "turns")[0].starts_with("bo:")
     expect lines_of(reply, "breaks-limit").is_empty()
@@ -830,7 +705,7 @@ test "a leader who is dropped under their shortest breaks nothing" {
 }
 
 test "an approval that races with a tighter limit never covers it" {
-  with_limits(() => {
+  with_limited_draft(() => {
     _ = send_at_once(["APPROVE final", "LIMIT final cy 1 1.5"])
     expect status() == "draft"
   })
@@ -854,7 +729,7 @@ test "FASTEST finds the same pace from a slower draft and from a faster one" {
 }
 
 test "FASTEST stays within the limits, and leaves what that request asks for" {
-  with_limits(() => {
+  with_limited_draft(() => {
     expect_fastest(ask("FASTEST final"), "43{" 62.07".repeat(15)}", "3:58.430")
     expect_fastest(ask("FASTEST final 2"), "43{" 61.46".repeat(15)}", "4:00.590", spare: 2.0)
     run(["APPROVE final"])
@@ -873,14 +748,14 @@ test "FASTEST stays within the limits, and leaves what that request asks for" {
 }
 
 test "FASTEST keeps the shape of the schedule" {
-  with_limits(() => {
+  with_limited_draft(() => {
     run(["PACE final 43 66 66 64"])
     expect_fastest(ask("FASTEST final"), "43 63.72 63.72{" 61.72".repeat(13)}", "3:58.744")
   })
 }
 
 test "FASTEST withdraws the approval only if it changes the plan" {
-  with_limits(() => {
+  with_limited_draft(() => {
     run(["APPROVE final"])
     expect lines_of(ask("FASTEST final"), "status") == ["draft"]
     approved = ask("APPROVE final")
@@ -891,7 +766,7 @@ test "FASTEST withdraws the approval only if it changes the plan" {
 }
 
 test "in a trial, FASTEST changes every lap that's left, and counts the leader's turn so far" {
-  with_limited_trial(() => {
+  with_limited_trial_after_lap_1(() => {
     run(["LAP final 2 15.254", "DROP final bo"])
     reply = ask("FASTEST final")
     expect_fastest(reply, "60.48{" 60.48".repeat(13)}", "4:04.518")
@@ -902,7 +777,7 @@ test "in a trial, FASTEST changes every lap that's left, and counts the leader's
 }
 
 test "FASTEST is refused if a remaining rider has too little now, though they could recover" {
-  with_trial(() => {
+  with_short_trial(() => {
     run(["LAP final 1 14 ann:1"])
     expect lines_of(ask("CHART final"), "chart")[2].words().list()[3..]
       == ["9.67", "9.39", "8.96", "6.12"]
@@ -940,26 +815,8 @@ test "FASTEST doesn't undo a limit that another coach sets meanwhile" {
   })
 }
 
-const lap_2_reply = """
-  pace 59 59 59 59 59 59 59 59 59 59 59 59 59 59
-  turns bo:2 cy:2 di:2 ann:2 bo:2 cy:2 di:2
-  lowest ann:11.48 bo:9.31 cy:12.26 di:3.47 kJ
-  finish 4:09.740 with 4 riders, timed on bo
-  status approved, riding lap 3
-  OK
-  """
-
-fn with_two_laps(scenario: fn()) {
-  with_even_trial(_ => {
-    expect ask("LAP final 2 15.254") == lap_2_reply
-    scenario()
-  })
-}
-
-fn show_and_chart() -> Text { ask("SHOW final") + ask("CHART final") }
-
 test "a mistyped lap is taken back with its revision, and entered again" {
-  with_two_laps(() => {
+  with_full_trial_after_lap_2(() => {
     before = show_and_chart()
     expect lines_of(ask("LAP final 3 12.5"), "revised").size == 1
     expect ask("UNDO final 3") == lap_2_reply
@@ -975,7 +832,7 @@ test "a mistyped lap is taken back with its revision, and entered again" {
 }
 
 test "a lap that's taken back can be entered with other turns" {
-  with_two_laps(() => {
+  with_full_trial_after_lap_2(() => {
     run(["LAP final 3 15.254 {each("", "out bo:1")}"])
     expect ask("UNDO final 3") == lap_2_reply
     expect lines_of(ask("LAP final 3 15.254 ann:0.5 bo:0.5"), "lowest")
@@ -984,7 +841,7 @@ test "a lap that's taken back can be entered with other turns" {
 }
 
 test "laps are taken back after a power failure, each just once" {
-  with_two_laps(() => {
+  with_full_trial_after_lap_2(() => {
     run(["LAP final 3 51.2"])
     after_lap_3 = ask("SHOW final")
     run(["LAP final 4 15.254"])
@@ -998,7 +855,7 @@ test "laps are taken back after a power failure, each just once" {
 }
 
 test "laps are taken back to the start, and the trial stays started" {
-  with_two_laps(() => {
+  with_full_trial_after_lap_2(() => {
     run(["UNDO final 2"])
     reply = ask("UNDO final 1")
     expect lines_of(reply, "pace") == ["43{" 59".repeat(15)}"]
@@ -1013,7 +870,7 @@ test "laps are taken back to the start, and the trial stays started" {
 }
 
 test "UNDO takes back a later pace and turns, and judges the plan by today's limits" {
-  with_two_laps(() => {
+  with_full_trial_after_lap_2(() => {
     run(["LAP final 3 15.254", "LIMIT final cy 1 1.5", "FASTEST final"])
     expect ask("UNDO final 3")
       == lap_2_reply
@@ -1024,7 +881,7 @@ test "UNDO takes back a later pace and turns, and judges the plan by today's lim
 }
 
 test "taking back the last lap of a finished trial has it ridden again" {
-  with_even_trial(_ => {
+  with_full_trial_after_lap_1(_ => {
     ride_on_schedule(15)
     expect ask("LAP final 16 16.254")
       == "finish 4:10.740 with 4 riders, timed on bo\nstatus finished\nOK"
@@ -1037,7 +894,7 @@ test "taking back the last lap of a finished trial has it ridden again" {
 }
 
 test "UNDO needs a trial, and its last lap's number" {
-  with_two_laps(() => {
+  with_full_trial_after_lap_2(() => {
     before = ask("SHOW final")
     for number in ["1", "3", "0", "-2", "99999999999999999999"] {
       expect ask("UNDO final {number}") == "ERR lap the last lap is 2"
@@ -1056,7 +913,7 @@ test "UNDO needs a trial, and its last lap's number" {
 }
 
 test "UNDO never brings a dropped rider back" {
-  with_two_laps(() => {
+  with_full_trial_after_lap_2(() => {
     run(["DROP final cy"])
     before = show_and_chart()
     run(["LAP final 3 12.5", "UNDO final 3"])
@@ -1070,7 +927,7 @@ test "UNDO never brings a dropped rider back" {
 }
 
 test "when two timekeepers take back the same lap, only that lap is lost" {
-  with_trial(() => {
+  with_short_trial(() => {
     run(["LAP final 1 21", "LAP final 2 12.5"])
     replies = send_at_once(["UNDO final 2", "UNDO final 2"])
     expect replies.count(reply => reply == "ERR lap the last lap is 1") == 1
@@ -1079,7 +936,7 @@ test "when two timekeepers take back the same lap, only that lap is lost" {
 }
 
 test "an UNDO that races with the next lap or a drop comes wholly before it, or is refused" {
-  with_trial(() => {
+  with_short_trial(() => {
     other = each("LAP # 2 15", "DROP # cy")
     undo_first = chart_after("a", if other.starts_with("DROP") { [other] } else { [] })
     undo_last = chart_after("b", ["LAP # 1 21", other])
@@ -1090,7 +947,7 @@ test "an UNDO that races with the next lap or a drop comes wholly before it, or 
 }
 
 test "whatever fails, a lap is taken back whole or not at all, and a confirmed UNDO is kept" {
-  with_trial(() => {
+  with_short_trial(() => {
     without_lap = ask("SHOW final")
     run(["LAP final 1 21 ann:0.5 bo:0.5"])
     with_lap = ask("SHOW final")
@@ -1100,15 +957,13 @@ test "whatever fails, a lap is taken back whole or not at all, and a confirmed U
   })
 }
 
-const turns_without_ann = "bo:3 cy:3 di:1 bo:3 cy:3 di:1"
-
 fn abandon_refusal(already_out: Str) -> Text {
   "ERR abandon {already_out} is already out, so this would end the trial. "
     + "To go ahead, send it again with abandon after the name"
 }
 
 test "a pull-out that never happened can be mended, when a real drop would end the trial" {
-  with_two_laps(() => {
+  with_full_trial_after_lap_2(() => {
     run(["TURNS final out {turns_without_ann}", "LAP final 3 15.254"])
     before = show_and_chart()
     expect ask("DROP final di") == abandon_refusal("ann")
@@ -1119,7 +974,7 @@ test "a pull-out that never happened can be mended, when a real drop would end t
 }
 
 test "a drop ends the trial only with the word abandon, and other refusals come first" {
-  with_two_laps(() => {
+  with_full_trial_after_lap_2(() => {
     expect lines_of(ask("DROP final di abandon"), "status") == ["approved, riding lap 3"]
     expect ask("DROP final di") == "ERR missing di is already out"
     expect ask("DROP final eve") == "ERR missing the team has no rider called eve"
@@ -1145,7 +1000,7 @@ test "dropping a rider who is called abandon doesn't end a trial unasked" {
 }
 
 test "when two coaches each drop a rider at once, the trial goes on" {
-  with_trial(() => {
+  with_short_trial(() => {
     replies = send_at_once(["DROP final cy", "DROP final di"])
     expect replies.count(reply => reply.starts_with("ERR abandon ")) == 1
     expect status() == "approved, riding lap 1"
@@ -1153,7 +1008,7 @@ test "when two coaches each drop a rider at once, the trial goes on" {
 }
 
 test "reporting a planned exit by DROP keeps the turns" {
-  with_two_laps(() => {
+  with_full_trial_after_lap_2(() => {
     run(["TURNS final out {turns_without_ann}"])
     reply = ask("DROP final ann")
     expect lines_of(reply, "turns") == [turns_without_ann]
@@ -1164,7 +1019,7 @@ test "reporting a planned exit by DROP keeps the turns" {
 }
 
 test "after a planned exit, turns that break a limit are revised from where a leader changes" {
-  with_two_laps(() => {
+  with_full_trial_after_lap_2(() => {
     run(["TURNS final out {turns_without_ann}", "LIMIT final bo 0.5 2.5"])
     reply = ask("DROP final ann")
     expect lines_of(reply, "turns") == ["bo:2.5 cy:5.5 di:2 bo:2.5 cy:1 di:0.5"]
@@ -1174,7 +1029,7 @@ test "after a planned exit, turns that break a limit are revised from where a le
 }
 
 test "a rider who pulls out half a lap early leaves the turns as they were" {
-  with_two_laps(() => {
+  with_full_trial_after_lap_2(() => {
     later_turns = "bo:2.5 cy:3.5 di:1.5 bo:2.5 cy:3"
     run(["TURNS final ann:1 out {later_turns}"])
     reply = ask("LAP final 3 15.254 ann:0.5 out bo:0.5")
@@ -1186,7 +1041,7 @@ test "a rider who pulls out half a lap early leaves the turns as they were" {
 }
 
 test "a mistyped command word closes a connection only before its first OK" {
-  with_two_laps(() => {
+  with_full_trial_after_lap_2(() => {
     expect ask("UDNO final 2") == "ERR unknown there's no such command, so send HELP"
     expect lines_of(ask("UNDO final 2"), "status") == ["approved, riding lap 2"]
 
@@ -1200,19 +1055,12 @@ test "a mistyped command word closes a connection only before its first OK" {
   })
 }
 
-fn with_uneven_turns(scenario: fn()) {
-  with_team(() => {
-    run(["PACE final 43 59", "TURNS final ann:4 bo:4 cy:4 di:1 out ann:3"])
-    scenario()
-  })
-}
-
 fn rider_names(shown: Str) -> List<Text> {
   lines_of(shown, "rider").map(line => "{line.cut(' ').0}")
 }
 
 test "a new rider takes the place and turns of the one who was removed, but not their limit" {
-  with_uneven_turns(() => {
+  with_pull_out_draft(() => {
     run(["LIMIT final ann 1 2", "REMOVE final ann"])
     reply = ask("RIDER final eve 380 28")
     expect lines_of(reply, "turns") == ["eve:4 bo:4 cy:4 di:1 out eve:3"]
@@ -1223,7 +1071,7 @@ test "a new rider takes the place and turns of the one who was removed, but not 
 }
 
 test "empty places survive CLONE and a power failure, and are filled from the front" {
-  with_uneven_turns(() => {
+  with_pull_out_draft(() => {
     run(["REMOVE final cy", "REMOVE final ann", "CLONE final s"])
     power_loss()
     start([])
@@ -1237,7 +1085,7 @@ test "empty places survive CLONE and a power failure, and are filled from the fr
 }
 
 test "when two coaches each replace a rider at once, the others keep their places" {
-  with_uneven_turns(() => {
+  with_pull_out_draft(() => {
     swaps = [("ann", "eve"), ("cy", "flo")]
     _ = at_once(2, (number, connection) => {
       (leaving, joining) = swaps[number]
@@ -1251,7 +1099,7 @@ test "when two coaches each replace a rider at once, the others keep their place
 test "only FASTEST and ADOPT give up on a race that keeps changing, at the third change" {
   request = each("FASTEST final", "ADOPT final", "EASE final", "LAP final 1 21", "DROP final di")
   changes = each(2, 3, 8)
-  with_trial(() => {
+  with_short_trial(() => {
     turns = lines_of(ask("SHOW final"), "turns")
 
     // Work takes no time here, so a slow disk keeps these paces in line. One gets in under each
