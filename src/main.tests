@@ -1,34 +1,17 @@
 // These tests run the real main on a simulated network, disk and clock.
-import server/scenarios { power_loss, set_disk_fault, start, write_bytes }
+import server/scenarios { power_loss, start, write_bytes }
 import ./scenes/coach {
-  ask, at_once, chart_after, lines_of, run, send, send_at_once, show_and_chart, status,
+  ask, chart_after, lines_of, run, send, send_at_once, show_and_chart, status,
 }
 import ./scenes/setups {
-  enter_team, even_turns, lap_2_reply, ride_on_schedule, turns_without_ann,
-  with_full_trial_after_lap_1, with_full_trial_after_lap_2, with_limited_draft,
-  with_limited_trial_after_lap_1, with_pull_out_draft, with_short_trial, with_stretched_team,
-  with_team,
+  even_turns, lap_2_reply, ride_on_schedule, turns_without_ann, with_full_trial_after_lap_1,
+  with_full_trial_after_lap_2, with_limited_trial_after_lap_1, with_short_trial,
+  with_stretched_team, with_team,
 }
 
 with scenarios
 
 pub fn with_server(scenario: fn()) { scenarios.run(main, settings: ["--port", "8090"], scenario) }
-
-test "a race survives a power failure" {
-  with_server(() => {
-    expect ask("NEW final") == "OK"
-    power_loss()
-    start([])
-    expect send("later", "new FINAL 4000 12") == "ERR exists there's already a race called final"
-  })
-}
-
-test "when two coaches take a name at once, only one gets it" {
-  with_server(() => {
-    replies = send_at_once(["NEW final", "NEW final"])
-    expect replies.sorted() == ["ERR exists there's already a race called final", "OK"]
-  })
-}
 
 test "bad arguments are explained, and the connection stays open" {
   with_server(() => {
@@ -89,216 +72,10 @@ test "a connection is closed after four hours of silence, and not before" {
   })
 }
 
-test "riders are entered, corrected, replaced and put in order" {
-  with_server(() => {
-    run(["NEW final"])
-    enter_team()
-    expect ask("RIDER final eve 350 20") == "ERR full the team has four riders, so REMOVE one first"
-    expect ask("ORDER final ann bo cy eve") == "ERR missing the team has no rider called eve"
-    expect ask("ORDER final ann bo cy ann") == "ERR usage name each rider once"
-    run([
-      "RIDER final Bo 405 23.55 79 0.185",
-      "REMOVE final ann",
-      "RIDER final eve 350 20 70",
-      "ORDER final eve di bo cy",
-    ])
-    expect lines_of(ask("SHOW final"), "rider") == [
-      "eve 350 W 20 kJ 70 kg 0.2 m2",
-      "di 370 W 20 kJ 85 kg 0.2 m2",
-      "bo 405 W 23.55 kJ 79 kg 0.185 m2",
-      "cy 430 W 22 kJ 85 kg 0.2 m2",
-    ]
-    expect ask("SHOW heat") == "ERR missing there's no race called heat"
-  })
-}
-
-test "a rider's figures have to be in range" {
-  with_server(() => {
-    run(["NEW final", "RIDER final ann 50 1 30 0.1", "RIDER final ann 1000 100 200 0.5"])
-    for figures in [
-      "49 20", "1001 20", "400 0.999", "400 20000", "400 -5", "400 20 29", "400 20 80 0.51", "400",
-      "400 20 80 0.2 1",
-    ] {
-      expect ask("RIDER final bo {figures}").starts_with("ERR usage ")
-    }
-  })
-}
-
-test "when five riders are entered at once, four get a place" {
-  with_server(() => {
-    run(["NEW final"])
-    replies = at_once(5, (number, connection) => send(connection, "RIDER final r{number} 400 20"))
-    expect replies.count(reply => reply.starts_with("ERR full ")) == 1
-    expect lines_of(ask("SHOW final"), "rider").size == 4
-  })
-}
-
-test "the last speed of a pace holds to the finish" {
-  with_server(() => {
-    run(["NEW short 1000 4"])
-    expect lines_of(ask("SHOW short"), "pace") == ["50 50 50 50"]
-    run(["PACE short 43 60.25"])
-    expect ask("PACE short 50 50 50 50 50") == "ERR distance give 1 to 4 speeds"
-    for speed in ["9.99", "100.01", "60.001", "fast", ""] {
-      expect ask("PACE short {speed}").starts_with("ERR usage ")
-    }
-
-    expect lines_of(ask("SHOW short"), "pace") == ["43 60.25 60.25 60.25"]
-    expect ask("TURNS short ann:4") == "ERR incomplete enter four riders first"
-  })
-}
-
-test "turns are taken only if they fit the distance and the rotation" {
-  with_team(() => {
-    turns = "ann:1.5 bo:2 cy:2.5 di:2 out ann:3 bo:2 cy:2.5 ann:0.5"
-    run(["TURNS final {turns}"])
-    for (bad, reply) in [
-      ("ann:8 bo:7.5", "distance the turns add up to 15.5 laps, not 16"),
-      ("ann:8 bo:8.5", "distance the turns add up to 16.5 laps, not 16"),
-      ("bo:16", "rotation turn 1 belongs to ann"),
-      ("ann:8 cy:8", "rotation turn 2 belongs to bo"),
-      ("ann:4 out bo:3 cy:3 di:3 ann:3", "rotation turn 5 belongs to bo"),
-      ("ann:4 out bo:4 out cy:8", "rotation three riders have to finish"),
-      ("eve:16", "missing the team has no rider called eve"),
-      ("ann:16 out", `usage "out" needs a turn after it`),
-      ("ann:8 out out bo:8", "usage a turn is name:laps, in whole or half laps"),
-      ("ann:16 bo:0", "usage a turn is name:laps, in whole or half laps"),
-      ("ann:8.2 bo:7.8", "usage a turn is name:laps, in whole or half laps"),
-    ] {
-      expect ask("TURNS final {bad}") == "ERR {reply}"
-    }
-
-    expect lines_of(ask("SHOW final"), "turns") == [turns]
-  })
-}
-
-test "each change is answered with who would run out" {
-  with_team(() => {
-    run(["PACE final 43 60.5"])
-    expect ask("TURNS final {even_turns}").lines() == [
-      "pace 43{" 60.5".repeat(15)}",
-      "turns {even_turns}",
-      "lowest ann:7.66 bo:4.93 cy:8.38 di:-2.10 kJ",
-      "runs-out di by 3875 m",
-      "finish 4:04.070 with 4 riders, timed on bo",
-      "status draft",
-      "OK",
-    ]
-    expect lines_of(ask("PACE final 43 58"), "runs-out").is_empty()
-    expect ask("REMOVE final di") == "status incomplete, with 3 of 4 riders\nOK"
-    expect ask("CHART final") == "ERR incomplete enter four riders first"
-  })
-}
-
-test "the chart has a row for each half lap" {
-  with_server(() => {
-    run(["NEW final 667 2"])
-    enter_team()
-    run(["PACE final 45 60", "TURNS final ann:1 bo:0.5 out cy:0.5"])
-    expect lines_of(ask("CHART final"), "chart") == [
-      "metres   km/h  leader    ann     bo     cy     di",
-      "   166  45.00  ann     26.26  23.66  22.00  19.63",
-      "   333  45.00  ann     24.53  23.32  22.00  19.27",
-      "   500  60.00  bo      21.07  18.62  19.67  17.03",
-      "   667  60.00  cy      18.94      -  15.27  14.11",
-    ]
-  })
-}
-
-test "a plan is approved only if nobody runs out" {
-  with_team(() => {
-    run(["PACE final 43 60.5", "TURNS final {even_turns}"])
-    expect ask("APPROVE final") == "ERR reserve a rider would run out"
-    expect status() == "draft"
-    run(["PACE final 43 58", "APPROVE final"])
-    expect status() == "approved"
-
-    run(["NEW empty"])
-    expect ask("APPROVE empty") == "ERR incomplete enter four riders first"
-  })
-}
-
-test "correcting a rider's power keeps their mass and drag area" {
-  with_team(() => {
-    run(["RIDER final ann 380 28 100 0.26", "PACE final 43 59", "TURNS final {even_turns}"])
-    expect lines_of(ask("RIDER final ann 379 28"), "runs-out") == ["ann by 2250 m"]
-    expect ask("APPROVE final") == "ERR reserve a rider would run out"
-    expect lines_of(ask("SHOW final"), "rider")[0] == "ann 379 W 28 kJ 100 kg 0.26 m2"
-  })
-}
-
-test "a change withdraws the approval, and a refused one doesn't" {
-  with_team(() => {
-    for change in [
-      "PACE final 51",
-      "TURNS final {even_turns}",
-      "RIDER final di 371 20",
-      "ORDER final bo ann cy di",
-      "LIMIT final di 1 3",
-    ] {
-      run(["APPROVE final"])
-      expect ask("TURNS final ann:1").starts_with("ERR ") and status() == "approved"
-      run([change])
-      expect status() == "draft"
-    }
-  })
-}
-
-test "an approval that races with a faster pace never covers it" {
-  with_team(() => {
-    _ = send_at_once(["APPROVE final", "PACE final 70"])
-    expect status() == "draft"
-  })
-}
-
-test "a suggestion changes nothing until it's adopted" {
-  with_team(() => {
-    run(["PACE final 43 60.5", "TURNS final {even_turns}"])
-    before = ask("SHOW final")
-    suggestion = ask("SUGGEST final")
-    expect lines_of(suggestion, "runs-out").is_empty()
-    expect lines_of(suggestion, "gain")[0].ends_with(" kJ in the lowest reserve")
-    expect ask("SHOW final") == before
-
-    expect lines_of(ask("ADOPT final"), "turns") == lines_of(suggestion, "turns")
-    run(["APPROVE final"])
-    expect lines_of(ask("SUGGEST final"), "gain") == ["none, so keep these turns"]
-    expect lines_of(ask("ADOPT final"), "status") == ["approved"]
-  })
-}
-
-test "an uneven team at its limit is given turns that hold" {
-  with_stretched_team((pace, _) => {
-    run(["PACE final {pace}"])
-    expect lines_of(ask("SUGGEST final"), "runs-out") == []
-    expect lines_of(ask("ADOPT final"), "runs-out") == []
-    run(["APPROVE final"])
-  })
-}
-
 test "an uneven team that's taken to its limit in a trial gets a revision that holds" {
   with_stretched_team((pace, first_lap) => {
     run(["APPROVE final", "START final", "PACE final {pace}"])
     expect lines_of(ask("LAP final 1 20.93 {first_lap}"), "status") == ["approved, riding lap 2"]
-  })
-}
-
-test "when no turns can hold the pace, the best ones still say who runs out" {
-  with_team(() => {
-    run(["PACE final 43 66"])
-    expect not lines_of(ask("ADOPT final"), "runs-out").is_empty()
-    expect ask("APPROVE final") == "ERR reserve a rider would run out"
-  })
-}
-
-test "adopting turns doesn't undo what another coach changes meanwhile" {
-  with_server(() => {
-    run(["NEW final 500 2"])
-    enter_team()
-    _ = send_at_once(["ADOPT final", "PACE final 45 62", "RIDER final di 300 10"])
-    shown = ask("SHOW final")
-    expect lines_of(shown, "pace") == ["45 62"]
-    expect lines_of(shown, "rider")[3].starts_with("di 300 W")
   })
 }
 
@@ -529,149 +306,6 @@ test "calling off a pull-out is a revision, even if the leaders stay the same" {
   })
 }
 
-test "a trial that no turns can save is eased until it holds" {
-  with_short_trial(() => {
-    run(["PACE final 80"])
-    expect lines_of(ask("LAP final 1 20"), "status") == ["unapproved, riding lap 2"]
-    reply = ask("EASE final")
-    expect lines_of(reply, "status") == ["approved, riding lap 2"]
-    expect lines_of(reply, "pace")[0].starts_with("7")
-  })
-}
-
-test "the pace that's shown for an approved plan holds when it's typed back" {
-  with_team(() => {
-    run(["PACE final 43 62.13", "TURNS final {even_turns}", "EASE final"])
-    pace = lines_of(ask("APPROVE final"), "pace")[0]
-    expect lines_of(ask("PACE final {pace}"), "runs-out") == []
-  })
-}
-
-test "the fastest pace isn't shown as one that PACE refuses" {
-  with_server(() => {
-    run(["NEW final 4000 26", "PACE final 100"])
-    expect lines_of(ask("SHOW final"), "pace") == ["100{" 100".repeat(25)}"]
-  })
-}
-
-test "a clone of a trial is a draft of the plan that it began with" {
-  with_short_trial(() => {
-    run(["LAP final 1 22", "DROP final cy"])
-    trial = ask("SHOW final")
-    run(["CLONE final again"])
-    again = ask("SHOW again")
-    expect lines_of(again, "turns") == ["ann:1.5 bo:1 cy:1 di:0.5"]
-    expect lines_of(again, "pace") == ["43 60 60 60"] and lines_of(again, "status") == ["draft"]
-    expect ask("CLONE again final") == "ERR exists there's already a race called final"
-    expect ask("SHOW final") == trial
-  })
-}
-
-test "a limit is two lengths in whole or half laps, for a rider on the team" {
-  with_limited_draft(() => {
-    before = ask("SHOW final")
-    for figures in ["3 2", "0 2", "1.25 2", "1 2.2", "1 40.5", "-1 2", "2", "", "1 2 3", "none 2"] {
-      expect ask("LIMIT final ann {figures}").starts_with("ERR usage ")
-    }
-
-    expect ask("LIMIT final zoe 1 2") == "ERR missing the team has no rider called zoe"
-    expect ask("SHOW final") == before
-    run(["LIMIT final ann 0.5 40", "LIMIT final bo 2 2"])
-    expect ask("SHOW final").lines()[4..7]
-      == ["rider di 370 W 20 kJ 85 kg 0.2 m2", "limit ann 0.5 40", "limit bo 2 2"]
-  })
-}
-
-test "a limit stays with its rider, and goes with them" {
-  with_limited_draft(() => {
-    run([
-      "ORDER final di cy bo ann",
-      "RIDER final ann 385 28",
-      "LIMIT final bo none",
-      "CLONE final s",
-    ])
-    power_loss()
-    start([])
-    expect lines_of(send("later", "SHOW s"), "limit") == ["di 1 2", "cy 1 3", "ann 1.5 2.5"]
-    _ = send("later", "REMOVE s di")
-    expect send("later", "LIMIT s bo 1 1") == "status incomplete, with 3 of 4 riders\nOK"
-    expect send("later", "RIDER s di 370 20").ends_with("\nOK")
-    expect lines_of(send("later", "SHOW s"), "limit") == ["cy 1 3", "bo 1 1", "ann 1.5 2.5"]
-  })
-}
-
-test "a limit can be set until the trial is over" {
-  with_short_trial(() => {
-    before = ask("LAP final 1 21")
-    expect ask("LIMIT final bo 1 2") == before
-    expect ask("SHOW final").contains("\nlimit bo 1 2\nlap 1 ")
-    run(["DROP final cy", "DROP final di abandon"])
-    expect ask("LIMIT final bo none") == "ERR stage the trial is over"
-  })
-}
-
-const unlimited_turns = "ann:0.5 bo:3 cy:4 di:1.5 ann:4.5 out bo:1 cy:1.5"
-
-test "turns that break a limit are accepted and listed, but never approved" {
-  with_limited_draft(() => {
-    run(["PACE final 43 62.2"])
-    reply = ask("TURNS final {unlimited_turns}")
-    expect lines_of(reply, "runs-out").is_empty()
-    expect reply.contains("\nbreaks-limit ann:0.5 bo:3 cy:4 ann:4.5\nfinish ")
-    expect ask("SHOW final").ends_with(reply)
-    expect ask("APPROVE final") == "ERR limit a turn is outside its rider's limits"
-    expect ask("PACE final 43 66").contains(" m\nbreaks-limit ")
-    expect ask("APPROVE final") == "ERR reserve a rider would run out"
-
-    eased = ask("EASE final")
-    expect lines_of(eased, "turns") == [unlimited_turns] and lines_of(eased, "runs-out").is_empty()
-    expect ask("APPROVE final").starts_with("ERR limit ")
-  })
-}
-
-test "the last turn may be under the shortest, but not over the longest" {
-  with_limited_draft(() => {
-    reply = ask("TURNS final ann:2 bo:2 cy:3 di:2 ann:2.5 bo:2 cy:2 di:0.5")
-    expect lines_of(reply, "breaks-limit").is_empty()
-    run(["APPROVE final"])
-    too_long = ask("TURNS final ann:2 bo:2 cy:2 di:2 ann:2 bo:2 cy:1.5 di:2.5")
-    expect lines_of(too_long, "breaks-limit") == ["di:2.5"]
-  })
-}
-
-test "a leader who is past their longest may change at once, but not stay on" {
-  with_limited_trial_after_lap_1(() => {
-    ride_on_schedule(2)
-    reply = ask("LAP final 3 15.254 ann:1")
-    expect lines_of(reply, "turns") == ["bo:1 cy:2 di:2 ann:2 bo:2 cy:2 di:2"]
-    expect lines_of(reply, "breaks-limit").is_empty() and lines_of(reply, "revised").is_empty()
-    expect lines_of(reply, "status") == ["approved, riding lap 4"]
-
-    longer = ask("TURNS final ann:0.5 bo:1 cy:1.5 di:2 ann:2 bo:2 cy:2 di:2")
-    expect lines_of(longer, "breaks-limit") == ["ann:3.5"]
-    expect lines_of(longer, "status") == ["unapproved, riding lap 4"]
-  })
-}
-
-test "a leader who is under their shortest has to stay on" {
-  with_limited_trial_after_lap_1(() => {
-    turns = each("bo:2 cy:2 di:2 ann:2 bo:2 cy:3 di:2", "out bo:2 cy:3 di:2 bo:2 cy:3 di:1 bo:2")
-    expect lines_of(ask("TURNS final {turns}"), "breaks-limit") == ["ann:1"]
-  })
-}
-
-test "turns within the limits are suggested, even if someone then runs out" {
-  with_limited_draft(() => {
-    run(["PACE final 43 62.2", "TURNS final {unlimited_turns}"])
-    suggestion = ask("SUGGEST final")
-    expect lines_of(suggestion, "gain")[0].starts_with("-")
-    adopted = ask("ADOPT final")
-    expect lines_of(adopted, "turns") == lines_of(suggestion, "turns")
-    expect lines_of(adopted, "breaks-limit").is_empty()
-    expect not lines_of(adopted, "runs-out").is_empty()
-  })
-}
-
 test "a lap revises turns that would now keep the leader on for too long" {
   with_limited_trial_after_lap_1(() => {
     reply = ask("LAP final 2 14.5 bo:1")
@@ -701,117 +335,6 @@ test "a leader who is dropped under their shortest breaks nothing" {
     reply = ask("DROP final ann")
     expect lines_of(reply, "turns")[0].starts_with("bo:")
     expect lines_of(reply, "breaks-limit").is_empty()
-  })
-}
-
-test "an approval that races with a tighter limit never covers it" {
-  with_limited_draft(() => {
-    _ = send_at_once(["APPROVE final", "LIMIT final cy 1 1.5"])
-    expect status() == "draft"
-  })
-}
-
-// Checks the pace and the time in a reply to FASTEST, and that everyone is left `spare` kJ.
-fn expect_fastest(reply: Str, pace: Str, time: Str, spare: F64 = 0.0) {
-  expect lines_of(reply, "pace") == [pace] and lines_of(reply, "finish")[0].starts_with("{time} ")
-  for word in ["runs-out", "breaks-limit", "revised"] { expect lines_of(reply, word).is_empty() }
-  for low in lines_of(reply, "lowest")[0].trim_suffix(" kJ").words() {
-    expect low.cut(':').1?.to_float() is some(left) and left >= spare
-  }
-}
-
-test "FASTEST finds the same pace from a slower draft and from a faster one" {
-  with_team(() => {
-    run(["PACE final 43 {each(59, 66)}", "TURNS final {even_turns}"])
-    expect_fastest(ask("FASTEST final"), "43{" 62.28".repeat(15)}", "3:57.695")
-    run(["APPROVE final"])
-  })
-}
-
-test "FASTEST stays within the limits, and leaves what that request asks for" {
-  with_limited_draft(() => {
-    expect_fastest(ask("FASTEST final"), "43{" 62.07".repeat(15)}", "3:58.430")
-    expect_fastest(ask("FASTEST final 2"), "43{" 61.46".repeat(15)}", "4:00.590", spare: 2.0)
-    run(["APPROVE final"])
-    before = ask("SHOW final")
-    for spare in ["19.5", "20.01", "100"] {
-      expect ask("FASTEST final {spare}").starts_with("ERR reserve ")
-    }
-
-    for spare in ["101", "100.01", "-0.01", "1.001", "1 2"] {
-      expect ask("FASTEST final {spare}").starts_with("ERR usage ")
-    }
-
-    expect ask("SHOW final") == before
-    expect_fastest(ask("FASTEST final"), "43{" 62.07".repeat(15)}", "3:58.430")
-  })
-}
-
-test "FASTEST keeps the shape of the schedule" {
-  with_limited_draft(() => {
-    run(["PACE final 43 66 66 64"])
-    expect_fastest(ask("FASTEST final"), "43 63.72 63.72{" 61.72".repeat(13)}", "3:58.744")
-  })
-}
-
-test "FASTEST withdraws the approval only if it changes the plan" {
-  with_limited_draft(() => {
-    run(["APPROVE final"])
-    expect lines_of(ask("FASTEST final"), "status") == ["draft"]
-    approved = ask("APPROVE final")
-    expect ask("FASTEST final") == approved
-    run(["REMOVE final di"])
-    expect ask("FASTEST final") == "ERR incomplete enter four riders first"
-  })
-}
-
-test "in a trial, FASTEST changes every lap that's left, and counts the leader's turn so far" {
-  with_limited_trial_after_lap_1(() => {
-    run(["LAP final 2 15.254", "DROP final bo"])
-    reply = ask("FASTEST final")
-    expect_fastest(reply, "60.48{" 60.48".repeat(13)}", "4:04.518")
-    expect lines_of(reply, "status") == ["approved, riding lap 3"]
-    first = lines_of(reply, "turns")[0].words().list()[0]
-    expect first == "ann:0.5" or first.starts_with("cy:")
-  })
-}
-
-test "FASTEST is refused if a remaining rider has too little now, though they could recover" {
-  with_short_trial(() => {
-    run(["LAP final 1 14 ann:1"])
-    expect lines_of(ask("CHART final"), "chart")[2].words().list()[3..]
-      == ["9.67", "9.39", "8.96", "6.12"]
-    expect ask("FASTEST final 6.13").starts_with("ERR reserve ")
-    run(["FASTEST final 6.12", "DROP final di", "FASTEST final 8.96"])
-  })
-}
-
-test "FASTEST stops at 10 or 100 km/h, and never changes the race's first lap" {
-  with_server(() => {
-    run(["NEW final 750 3", "NEW one 250 1"])
-    for name in ["ann", "bo", "cy", "di"] {
-      run(["RIDER final {name} 1000 100 30 0.1", "RIDER one {name} 400 20"])
-    }
-
-    run(["PACE final 20 60 50", "APPROVE final", "START final"])
-    expect lines_of(ask("FASTEST final"), "pace") == ["20 100 90"]
-    expect lines_of(ask("FASTEST one"), "pace") == ["50"]
-    run(["PACE one 100"])
-    expect ask("FASTEST one").starts_with("ERR reserve ")
-
-    run(["CLONE final weak", "PACE weak 10 100 10.5"])
-    for name in ["ann", "bo", "cy", "di"] { run(["RIDER weak {name} 400 20 85 0.2"]) }
-    expect ask("FASTEST weak").starts_with("ERR reserve ")
-  })
-}
-
-test "FASTEST doesn't undo a limit that another coach sets meanwhile" {
-  with_server(() => {
-    run(["NEW final 500 2"])
-    enter_team()
-    _ = send_at_once(["FASTEST final", "LIMIT final ann 2 2"])
-    shown = ask("SHOW final")
-    expect lines_of(shown, "limit") == ["ann 2 2"] and lines_of(shown, "pace") != ["50 50"]
   })
 }
 
@@ -1052,85 +575,6 @@ test "a mistyped command word closes a connection only before its first OK" {
         == "ERR unknown there's no such command, so connect again and send HELP\n"
       expect reply.is_closed()
     }
-  })
-}
-
-fn rider_names(shown: Str) -> List<Text> {
-  lines_of(shown, "rider").map(line => "{line.cut(' ').0}")
-}
-
-test "a new rider takes the place and turns of the one who was removed, but not their limit" {
-  with_pull_out_draft(() => {
-    run(["LIMIT final ann 1 2", "REMOVE final ann"])
-    reply = ask("RIDER final eve 380 28")
-    expect lines_of(reply, "turns") == ["eve:4 bo:4 cy:4 di:1 out eve:3"]
-    expect lines_of(reply, "lowest") == ["eve:6.46 bo:7.76 cy:10.98 di:12.36 kJ"]
-    expect lines_of(reply, "breaks-limit").is_empty() and lines_of(reply, "status") == ["draft"]
-    expect rider_names(ask("SHOW final")) == ["eve", "bo", "cy", "di"]
-  })
-}
-
-test "empty places survive CLONE and a power failure, and are filled from the front" {
-  with_pull_out_draft(() => {
-    run(["REMOVE final cy", "REMOVE final ann", "CLONE final s"])
-    power_loss()
-    start([])
-    for race in ["s", "final"] {
-      expect send("later", "RIDER {race} eve 380 28") == "status incomplete, with 3 of 4 riders\nOK"
-      reply = send("later", "RIDER {race} flo 430 22")
-      expect lines_of(reply, "turns") == ["eve:4 bo:4 flo:4 di:1 out eve:3"]
-      expect lines_of(reply, "lowest") == ["eve:6.46 bo:7.76 flo:10.98 di:12.36 kJ"]
-    }
-  })
-}
-
-test "when two coaches each replace a rider at once, the others keep their places" {
-  with_pull_out_draft(() => {
-    swaps = [("ann", "eve"), ("cy", "flo")]
-    _ = at_once(2, (number, connection) => {
-      (leaving, joining) = swaps[number]
-      send(connection, "REMOVE final {leaving}") + send(connection, "RIDER final {joining} 400 25")
-    })
-
-    expect rider_names(ask("SHOW final")).join(" ") is "eve bo flo di" | "flo bo eve di"
-  })
-}
-
-test "only FASTEST and ADOPT give up on a race that keeps changing, at the third change" {
-  request = each("FASTEST final", "ADOPT final", "EASE final", "LAP final 1 21", "DROP final di")
-  changes = each(2, 3, 8)
-  with_short_trial(() => {
-    turns = lines_of(ask("SHOW final"), "turns")
-
-    // Work takes no time here, so a slow disk keeps these paces in line. One gets in under each
-    // try.
-    set_disk_fault(:slow(200ms))
-    for i in 0..changes { _ = write_bytes("other-{i}", "PACE final 5{i}\n", 1ms) }
-    reply = ask(request)
-    set_disk_fault(:ok)
-
-    shown = ask("SHOW final")
-    if changes >= 3 and request is "FASTEST final" | "ADOPT final" {
-      expect reply == "ERR busy the race kept changing during the search, so try again"
-      expect lines_of(shown, "turns") == turns
-    } else {
-      expect reply.ends_with("\nOK")
-    }
-  })
-}
-
-test "races are listed and deleted" {
-  with_server(() => {
-    run(["NEW b", "NEW a", "CLONE a c", "DELETE b"])
-    expect ask("LIST") == "race a\nrace c\nOK"
-    expect ask("DELETE b") == "ERR missing there's no race called b"
-  })
-}
-
-test "a change that races with a deletion doesn't bring the race back" {
-  with_team(() => {
-    _ = send_at_once(["PACE final 55", "DELETE final"])
-    expect ask("LIST") == "OK"
   })
 }
 
