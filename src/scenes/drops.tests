@@ -2,8 +2,8 @@
 import server/scenarios
 import ./coach { ask, chart_after, lines_of, run, send_at_once, show_and_chart, status }
 import ./setups {
-  turns_without_ann, with_full_trial_after_lap_2, with_limited_trial_after_lap_1, with_short_trial,
-  with_team,
+  even_turns, turns_without_ann, with_full_trial_after_lap_2, with_limited_trial_after_lap_1,
+  with_short_trial, with_team,
 }
 
 with scenarios
@@ -65,6 +65,24 @@ test "losing a second rider ends the trial with no time" {
 
     expect lines_of(ask("CHART final"), "chart").size == 3
     expect lines_of(ask("SHOW final"), "finish").is_empty()
+  })
+}
+
+test "an abandoned trial shows both drops, and its clone has the whole team" {
+  with_full_trial_after_lap_2(() => {
+    run(["DROP final di", "LAP final 3 15.254 bo:1", "DROP final ann abandon", "CLONE final s"])
+    expect ask("SHOW final").lines().last_items(5) == [
+      "lap 3 15.254 bo:1",
+      "dropped di at 500 m",
+      "dropped ann at 750 m",
+      "status abandoned, with fewer than three riders",
+      "OK",
+    ]
+
+    clone = ask("SHOW s")
+    expect lines_of(clone, "rider").size == 4 and lines_of(clone, "turns") == [even_turns]
+    expect lines_of(clone, "lowest") == ["ann:11.48 bo:9.31 cy:12.26 di:3.47 kJ"]
+    expect lines_of(clone, "status") == ["draft"]
   })
 }
 

@@ -1,7 +1,10 @@
 // START and LAP.
 import server/scenarios { power_loss, start }
 import ./coach { ask, chart_after, lines_of, run, send, send_at_once }
-import ./setups { ride_on_schedule, with_full_trial_after_lap_1, with_short_trial, with_team }
+import ./setups {
+  ride_on_schedule, with_full_trial_after_lap_1, with_full_trial_after_lap_2, with_short_trial,
+  with_team,
+}
 
 with scenarios
 
@@ -80,6 +83,27 @@ test "a lap is refused if it's repeated, skipped, impossible or out of order" {
   })
 }
 
+test "LAP and UNDO refuse an impossible number in different words, and both take a leading zero" {
+  with_full_trial_after_lap_2(() => {
+    for number in ["-3", "99999999999999999999"] {
+      expect ask("LAP final {number} 15") == "ERR usage LAP race number seconds [turns]"
+      expect ask("UNDO final {number}") == "ERR lap the last lap is 2"
+    }
+
+    expect ask("LAP final 0 15") == "ERR lap the next lap is 3"
+    run(["LAP final 03 15.254", "UNDO final 03"])
+  })
+}
+
+test "of two faults, the stage or the lap's number is named first, then its time, then a rider" {
+  with_full_trial_after_lap_2(() => {
+    expect ask("LAP final 4 1") == "ERR lap the next lap is 3"
+    expect ask("LAP final 3 1 zoe:1") == "ERR usage a lap is ridden at 10 to 100 km/h"
+    expect ask("LAP final 3 15 zoe:1") == "ERR missing the team has no rider called zoe"
+    expect ask("REMOVE final zoe") == "ERR stage the trial has started"
+  })
+}
+
 test "a lap that empties a rider is accepted, and only a plan that spares them is approved" {
   with_short_trial(() => {
     run(["PACE final 90"])
@@ -88,6 +112,19 @@ test "a lap that empties a rider is accepted, and only a plan that spares them i
     expect lines_of(reply, "status") == ["unapproved, riding lap 2"]
     expect lines_of(reply, "runs-out")[0].ends_with(" m")
     expect lines_of(ask("PACE final 45"), "status") == ["approved, riding lap 2"]
+  })
+}
+
+test "what a rider is overdrawn by adds up over the laps" {
+  with_full_trial_after_lap_2(() => {
+    overdrawn = """
+      overdrawn ann -7.20 kJ
+      overdrawn bo -12.79 kJ
+      overdrawn cy -5.19 kJ
+      overdrawn di -7.48 kJ
+      """
+    expect ask("LAP final 3 10 bo:1").starts_with(overdrawn)
+    expect ask("LAP final 4 12 bo:1").starts_with(overdrawn.replace("-12.79", "-13.43"))
   })
 }
 

@@ -2,7 +2,8 @@
 import server/scenarios { power_loss, start }
 import ./coach { ask, lines_of, run, send, send_at_once, status }
 import ./setups {
-  ride_on_schedule, with_limited_draft, with_limited_trial_after_lap_1, with_short_trial,
+  even_turns, ride_on_schedule, with_full_trial_after_lap_2, with_limited_draft,
+  with_limited_trial_after_lap_1, with_short_trial, with_team,
 }
 
 with scenarios
@@ -39,6 +40,28 @@ test "a limit stays with its rider, and goes with them" {
     expect send("later", "LIMIT s bo 1 1") == "status incomplete, with 3 of 4 riders\nOK"
     expect send("later", "RIDER s di 370 20").ends_with("\nOK")
     expect lines_of(send("later", "SHOW s"), "limit") == ["cy 1 3", "bo 1 1", "ann 1.5 2.5"]
+  })
+}
+
+test "a limit stays with a rider who is corrected while an earlier place is empty" {
+  with_team(() => {
+    run(["PACE final 43 59", "TURNS final {even_turns}", "LIMIT final cy 1 1.5", "REMOVE final bo"])
+    expect ask("RIDER final cy 440 22") == "status incomplete, with 3 of 4 riders\nOK"
+    reply = ask("RIDER final bo 400 24")
+    expect lines_of(reply, "turns") == [even_turns]
+    expect lines_of(reply, "lowest") == ["ann:11.48 bo:9.31 cy:13.22 di:3.47 kJ"]
+    expect lines_of(reply, "breaks-limit") == ["cy:2 cy:2"]
+  })
+}
+
+test "a clone is judged by a limit that was set during the trial" {
+  with_full_trial_after_lap_2(() => {
+    run(["LIMIT final cy 1 1.5", "CLONE final s"])
+    clone = ask("SHOW s")
+    expect lines_of(clone, "limit") == ["cy 1 1.5"]
+    expect lines_of(clone, "breaks-limit") == ["cy:2 cy:2"]
+    expect lines_of(clone, "status") == ["draft"]
+    expect ask("APPROVE s") == "ERR limit a turn is outside its rider's limits"
   })
 }
 

@@ -85,6 +85,20 @@ test "the chart has a row for each half lap" {
   })
 }
 
+test "twelve laps of a 333⅓ m track are exactly 4,000 m" {
+  with_server(() => {
+    run(["NEW final 4000 12"])
+    enter_team()
+    run(["PACE final 45 59"])
+    reply = ask("TURNS final ann:1.5 bo:1.5 cy:1.5 di:1.5 ann:1.5 bo:1.5 cy:1.5 di:1.5")
+    expect lines_of(reply, "lowest") == ["ann:12.04 bo:9.68 cy:12.42 di:4.07 kJ"]
+    expect lines_of(reply, "finish") == ["4:10.396 with 4 riders, timed on bo"]
+
+    metres = lines_of(ask("CHART final"), "chart").map(row => "{row.words().list()[0]}")
+    expect metres[1..4] == ["166", "333", "500"] and metres.last() == "4000"
+  })
+}
+
 test "a plan is approved only if nobody runs out" {
   with_team(() => {
     run(["PACE final 43 60.5", "TURNS final {even_turns}"])

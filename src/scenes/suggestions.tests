@@ -50,6 +50,18 @@ test "adopting turns doesn't undo what another coach changes meanwhile" {
   })
 }
 
+test "EASE slows a draft's every lap and keeps its turns, though better ones are on offer" {
+  with_team(() => {
+    run(["TURNS final {even_turns}", "PACE final 43 60.5"])
+    expect ask("SUGGEST final").ends_with("\ngain 8.04 kJ in the lowest reserve\nOK")
+    reply = ask("EASE final")
+    expect lines_of(reply, "pace") == ["42.71{" 59.94".repeat(15)}"]
+    expect lines_of(reply, "turns") == [even_turns]
+    expect lines_of(reply, "lowest") == ["ann:9.24 bo:6.71 cy:9.83 di:0.10 kJ"]
+    expect lines_of(reply, "finish") == ["4:06.297 with 4 riders, timed on bo"]
+  })
+}
+
 test "a trial that no turns can save is eased until it holds" {
   with_short_trial(() => {
     run(["PACE final 80"])
