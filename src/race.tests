@@ -1,15 +1,7 @@
-import ./samples
-
-fn trial() -> Race {
-  var race = Race(Track { metres: 750, laps: 3 })
-  for rider in samples.riders { race.enter_rider(samples.entry(rider)) }
-  race.approve()
-  race.start()
-  race
-}
+import ./samples { short_trial }
 
 test "a lap keeps the plan from just before it, however it was ridden" {
-  var race = trial()
+  var race = short_trial()
   race.record_lap(1, 21_000, [])
   race.set_pace([61, 62])
   before = copy race.plan
@@ -20,7 +12,7 @@ test "a lap keeps the plan from just before it, however it was ridden" {
 }
 
 test "a lap that was saved without its plan can't be taken back, but later ones can" {
-  var race = trial()
+  var race = short_trial()
   race.record_lap(1, 21_000, [])
   race.ridden[0].plan_before = none
   before = copy race

@@ -1,6 +1,7 @@
 // A team and plans that several modules' tests share.
 import ./forecast { Plan, Situation }
 import ./line
+import ./race { Race }
 import ./rider { Entry, Rider }
 import ./rotation { Turn }
 import ./track { LapTime, Track }
@@ -20,6 +21,15 @@ pub fn entry(of: Rider) -> Entry {
     mass: of.mass,
     drag_area: of.drag_area,
   }
+}
+
+// A trial of three laps that has just started, with a new race's pace and turns.
+pub fn short_trial() -> Race {
+  var race = Race(Track { metres: 750, laps: 3 })
+  for rider in riders { race.enter_rider(entry(rider)) }
+  race.approve()
+  race.start()
+  race
 }
 
 pub fn at_start(laps: track.Laps) -> Situation {

@@ -1,14 +1,6 @@
 import ./rider
-import ./samples
+import ./samples { short_trial }
 import ./track { Track }
-
-fn trial() -> Race {
-  var race = Race(Track { metres: 750, laps: 3 })
-  for rider in samples.riders { race.enter_rider(samples.entry(rider)) }
-  race.approve()
-  race.start()
-  race
-}
 
 // Returns whether the store's rules let `now` be saved over `was`.
 fn is_allowed(was: Race, now: Race) -> Bool {
@@ -21,28 +13,28 @@ fn is_allowed(was: Race, now: Race) -> Bool {
 }
 
 test "a trial's history can grow, but can't be saved over" {
-  var fast = trial(), slow = trial(), short = trial()
+  var fast = short_trial(), slow = short_trial(), short = short_trial()
   fast.record_lap(1, 20_000, [])
   slow.record_lap(1, 22_000, [])
   short.drop_rider("di")
-  expect is_allowed(trial(), fast) and is_allowed(trial(), short)
-  expect not is_allowed(fast, slow) and not is_allowed(short, trial())
+  expect is_allowed(short_trial(), fast) and is_allowed(short_trial(), short)
+  expect not is_allowed(fast, slow) and not is_allowed(short, short_trial())
 }
 
 test "a trial can go back by one lap, to the plan that it had then, but not past a drop" {
-  var one_lap = trial(), repaced = trial()
+  var one_lap = short_trial(), repaced = short_trial()
   one_lap.record_lap(1, 20_000, [])
   repaced.set_pace([51])
   var two_laps = copy one_lap, short = copy one_lap
   two_laps.record_lap(2, 18_000, [])
   short.drop_rider("di")
-  expect is_allowed(one_lap, trial()) and is_allowed(two_laps, one_lap)
-  expect not is_allowed(two_laps, trial()) and not is_allowed(short, trial())
-  expect not is_allowed(one_lap, repaced) and not is_allowed(one_lap, trial().fresh_copy())
+  expect is_allowed(one_lap, short_trial()) and is_allowed(two_laps, one_lap)
+  expect not is_allowed(two_laps, short_trial()) and not is_allowed(short, short_trial())
+  expect not is_allowed(one_lap, repaced) and not is_allowed(one_lap, short_trial().fresh_copy())
 }
 
 test "going back by a lap can't alter an earlier one" {
-  var fast = trial(), slow = trial()
+  var fast = short_trial(), slow = short_trial()
   fast.record_lap(1, 20_000, [])
   fast.record_lap(2, 18_000, [])
   slow.record_lap(1, 22_000, [])
@@ -59,19 +51,20 @@ test "the store takes 10,000 races, and has room again after a deletion" {
 }
 
 test "a trial can't be saved over by a draft, or by another team's trial" {
-  var reordered = trial().fresh_copy()
+  var reordered = short_trial().fresh_copy()
   reordered.set_order(["bo", "ann", "cy", "di"])
-  expect is_allowed(trial().fresh_copy(), reordered)
+  expect is_allowed(short_trial().fresh_copy(), reordered)
   reordered.approve()
   reordered.start()
-  expect not is_allowed(trial(), trial().fresh_copy()) and not is_allowed(trial(), reordered)
+  expect not is_allowed(short_trial(), short_trial().fresh_copy())
+    and not is_allowed(short_trial(), reordered)
 }
 
 test "a trial's limits can change, but not its riders' figures" {
-  var limited = trial(), stronger = trial().fresh_copy()
+  var limited = short_trial(), stronger = short_trial().fresh_copy()
   limited.set_limit("bo", rider.Limit { shortest: 2, longest: 4 })
   stronger.enter_rider(rider.Entry { name: "bo", power: 401, reserve: 24_000 })
   stronger.approve()
   stronger.start()
-  expect is_allowed(trial(), limited) and not is_allowed(trial(), stronger)
+  expect is_allowed(short_trial(), limited) and not is_allowed(short_trial(), stronger)
 }

@@ -23,11 +23,24 @@ fn best_of_all(now: Situation, pace: List<LapTime>, rotation: Rotation) -> (Int,
   scores.max() else panic("the leader can always stay or swing off")
 }
 
-fn random_team(edit rng: random.Rng, laps: track.Laps) -> Situation {
+// The least and the most that each of a random rider's figures can be.
+table Spread | power: (Int, Int) | reserve: (Int, Int) | mass: (Int, Int) | drag_area: (Int, Int) {
+  same_build | (330, 459)        | (14_000, 31_999)    | (85, 85)         | (2_000, 2_000)
+  uneven     | (290, 450)        | (15_000, 35_000)    | (75, 98)         | (1_800, 2_500)
+}
+
+fn draw(edit rng: random.Rng, range: (Int, Int)) -> Int {
+  (least, most) = range
+  if least == most { least } else { least + rng.below(most - least + 1) }
+}
+
+fn random_team(edit rng: random.Rng, spread: Spread, laps: track.Laps) -> Situation {
   var now = samples.at_start(laps)
   for id in 0..4 {
-    now.riders[id].power = 330 + rng.below(130)
-    now.riders[id].reserve = 14_000 + rng.below(18_000)
+    now.riders[id].power = draw(edit rng, spread.power)
+    now.riders[id].reserve = draw(edit rng, spread.reserve)
+    now.riders[id].mass = draw(edit rng, spread.mass)
+    now.riders[id].drag_area = draw(edit rng, spread.drag_area)
     now.reserves[id] = 1_000 * now.riders[id].reserve
   }
 
@@ -82,7 +95,7 @@ test "over three laps, no turns are better than the suggested ones" (
 
 test "over six laps, the suggestion has the best margin of all turns" {
   var rng = random.new(each(0..4))
-  now = random_team(edit rng, 6)
+  now = random_team(edit rng, :same_build, 6)
   draft = samples.plan(samples.pace(6, 13_500), [12])
   best = best_of_all(now, draft.pace, Rotation(line.starting()))
   expect forecast.margin(now, better_turns(now, draft)) == best.0
@@ -100,7 +113,7 @@ fn set_limits(edit now: Situation, edit rng: random.Rng) {
 
 test "over six laps, the suggestion has the best margin of all turns within the limits" {
   var rng = random.new(each(0..20))
-  var now = random_team(edit rng, 6)
+  var now = random_team(edit rng, :same_build, 6)
   set_limits(edit now, edit rng)
   suggested = better_turns(now, samples.plan(samples.pace(6, 13_500), [12]))
   best = best_of_all(now, suggested.pace, Rotation(line.starting()))
@@ -109,7 +122,7 @@ test "over six laps, the suggestion has the best margin of all turns within the 
 
 test "over 4,000 m, a much wider search gains less than 250 J" {
   var rng = random.new(each(0..5))
-  now = random_team(edit rng, 16)
+  now = random_team(edit rng, :same_build, 16)
   suggested = better_turns(now, samples.plan(samples.pace(16, 15_000), [32]))
   floor = forecast.margin(now, suggested) + 250_000
   expect search.best_rotation(now, suggested.pace, line.starting(), floor, 4_000, :best_lows)
@@ -167,19 +180,6 @@ fn unbeaten(teams: [Energies]) -> List<Energies> {
   kept
 }
 
-fn uneven_team(edit rng: random.Rng) -> Situation {
-  var now = samples.at_start(16)
-  for id in 0..4 {
-    now.riders[id].power = 290 + rng.below(161)
-    now.riders[id].reserve = 15_000 + rng.below(20_001)
-    now.riders[id].mass = 75 + rng.below(24)
-    now.riders[id].drag_area = 1_800 + rng.below(701)
-    now.reserves[id] = 1_000 * now.riders[id].reserve
-  }
-
-  now
-}
-
 fn suggested_at(now: Situation, flying: LapTime) -> Plan {
   better_turns(now, Plan { pace: samples.pace(16, flying), rotation: rotation.lap_each(16) })
 }
@@ -187,7 +187,7 @@ fn suggested_at(now: Situation, flying: LapTime) -> Plan {
 test "where the suggestion for an uneven team just falls short, no turns hold" {
   set_time_limit(120s)
   var rng = random.new(each(0..12))
-  var now = uneven_team(edit rng)
+  var now = random_team(edit rng, :uneven, 16)
   if each(false, true) { set_limits(edit now, edit rng) }
   var too_fast: LapTime = 13_000, held: LapTime = 18_000
   while held - too_fast > 5 {
@@ -202,7 +202,7 @@ test "where the suggestion for an uneven team just falls short, no turns hold" {
 test "no turns at all can be ridden 0.01 km/h faster than an uneven team's fastest plan" {
   set_time_limit(120s)
   var rng = random.new(each(0..12))
-  var now = uneven_team(edit rng)
+  var now = random_team(edit rng, :uneven, 16)
   if each(false, true) { set_limits(edit now, edit rng) }
   spare = 1_000_000 * rng.below(3)
   draft = Plan { pace: samples.pace(16, 15_000), rotation: rotation.lap_each(16) }
