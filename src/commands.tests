@@ -3,7 +3,7 @@
 import ./rider { Rider }
 import ./samples
 import ./track { Track }
-import ./trials/console { is_as_asked, send, words_after, would_hold }
+import ./trials/console { is_as_asked, send, show, words_after, would_hold }
 import ./trials/model { Model, Who, laps, turns_for }
 import ./trials/steps { Kilojoules, Kmh, Move, Step, next_request, spell, trial }
 
@@ -34,7 +34,7 @@ test "each figure of a rider is the last that was typed, or the default if none 
       :reverse_order => _ = send(edit race, "ORDER r di cy bo ann")
     }
 
-    shown = words_after(send(edit race, "SHOW r") else "", "rider")
+    shown = words_after(show(race), "rider")
     expect shown.size == team.size
     for words in shown {
       expect team[words[0]] == [words[1], words[3], words[5], words[7]]
@@ -71,7 +71,7 @@ test "a rider keeps their starting place, and a new one takes the first that's e
       :clone => race = race.fresh_copy()
     }
 
-    shown = words_after(send(edit race, "SHOW r") else "", "rider").map(words => words[0])
+    shown = words_after(show(race), "rider").map(words => words[0])
     expect shown == places.filter_map(place => place.map(who => "{who.name}"))
   }
 }

@@ -27,12 +27,21 @@ pub fn words_after(text: Str, word: Str) -> List<List<Text>> {
   )
 }
 
+pub fn show(take race: Race) -> Text {
+  send(edit race, "SHOW r") else panic("SHOW is always answered")
+}
+
+// The cells of each half lap, without the heading.
+pub fn chart_rows(take race: Race) -> List<List<Text>> {
+  copy words_after(send(edit race, "CHART r") else "", "chart")[1..]
+}
+
 pub fn number(word: Str) -> F64 { word.to_float() else panic("{word} isn't a number") }
 
 // Whether SHOW and CHART say that the plan is within the limits, and that each remaining rider has
 // `spare` kJ now and later.
 pub fn is_as_asked(race: Race, spare: F64) -> Bool {
-  shown = commands.answer("r", race, :show) catch _ { panic("SHOW is always answered") }
+  shown = show(race)
   lows = words_after(shown, "lowest")[0].filter(word => word != "kJ")
   ridden = words_after(shown, "lap").size
   rows = words_after(report.chart(race), "chart")
