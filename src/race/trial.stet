@@ -31,6 +31,15 @@ spec fn Race.keeps_if_they_hold(self, planned: [Half]) -> Bool {
   }
 }
 
+// Whether a lap has the turns that LAP named, or if it named none, the ones that were planned.
+spec fn Lap.has_turns_entered(self, before: Race, turns: [NamedTurn]) -> Bool {
+  if turns.is_empty() {
+    @rotation.halves == before.plan.rotation.halves.first_items(2)
+  } else {
+    is_led_as(@rotation, before.riders, turns)
+  }
+}
+
 // Fixes the next lap, and revises the turns after it if they no longer hold. Without `turns`, it
 // was led as planned.
 pub fn Race.record_lap(edit self, number: Int, milliseconds: Int, turns: [NamedTurn]) {
@@ -56,14 +65,7 @@ pub fn Race.record_lap(edit self, number: Int, milliseconds: Int, turns: [NamedT
   }
 
   // **Turns.** The lap is saved as it was led.
-  claim if succeeds {
-    led = @ridden[number - 1].rotation
-    if turns.is_empty() {
-      led.halves == (old @plan.rotation.halves)[..2]
-    } else {
-      is_led_as(led, @riders, turns)
-    }
-  }
+  claim if succeeds { @ridden[number - 1].has_turns_entered(old self, turns) }
 
   claim if succeeds {
     @keeps_if_they_hold((old @plan.rotation.halves)[2..]) and @is_within_limits()
@@ -79,60 +81,40 @@ pub fn Race.record_lap(edit self, number: Int, milliseconds: Int, turns: [NamedT
 
   @check_riding()
   if number != @ridden.size + 1 { fail Refusal(:lap, "the next lap is {@ridden.size + 1}") }
+  lap = @next_lap(milliseconds, turns)
+  planned = copy @plan.rotation.halves[2..]
+  @plan = Plan {
+    pace: copy @plan.pace[1..],
+    rotation: rotation.of_changes(lap.rotation.last_line(), planned),
+  }
+
+  @ridden.push(lap)
+  if @plan.pace.is_empty() { @stage = :finished }
+
+  proof no_dropped_rider_ends(old self, @ridden[number - 1])
+  proof a_planned_lap_spoils_nothing(old self, @ridden[number - 1], self)
+  @plan = suggest.revised(@situation(), @plan, planned)
+}
+
+// The next lap as it's saved, with the reserves that it leaves and the plan that UNDO goes back to.
+fn Race.next_lap(self, milliseconds: Int, turns: [NamedTurn]) -> Lap {
+  require @stage is :riding
+  claim if succeeds {
+    result.rotation.start == @plan.rotation.start
+      and result.has_turns_entered(self, turns)
+      and result.is_modeled_from(@situation())
+  }
+
   time = @track.checked_lap_time(milliseconds)
     else fail Refusal(:usage, "a lap is ridden at 10 to 100 km/h")
-
-  planned = @plan.rotation
   led = if turns.is_empty() {
-    rotation.of_changes(planned.start, planned.halves[..2])
+    rotation.of_changes(@plan.rotation.start, @plan.rotation.halves[..2])
   } else {
     @lay_out(turns, 1)
   }
 
-  // Nobody who was dropped is in the line after the lap, since none of them began it.
-  spec after = led.halves[1].line
-  prove every id in after.order { planned.start.order.has(id) } by {
-    rotation.nobody_returns(led, 1, id)
-  }
-
-  prove every id in after.order { not @drops.any(lost => lost.rider == id) }
-
-  spec was = @plan
-  spec before = @situation()
-  spec as_ridden = Plan { pace: [time], rotation: led }
   reserves = forecast.reserves(@situation(), Plan { pace: [time], rotation: led })
-  rest = Plan {
-    pace: copy @plan.pace[1..],
-    rotation: rotation.of_changes(led.last_line(), planned.halves[2..]),
-  }
-
-  @ridden.push(Lap {
-    time,
-    rotation: led,
-    reserves: [reserves[0], reserves[1]],
-    plan_before: pack(@plan),
-  })
-
-  @plan = rest
-  if @plan.pace.is_empty() { @stage = :finished }
-
-  // The old turns still hold after a lap that went to plan, and revising them can't spoil that.
-  spec later = @situation()
-  prove if turns.is_empty() and limits.are_kept(before, was.rotation) {
-    limits.are_kept(later, @plan.rotation)
-  } by {
-    prove rotation.carries_on(as_ridden.rotation.last_line(), was.rotation.halves[2..])
-    limits.are_kept_a_lap_on(before, was.rotation, later, @plan.rotation)
-  }
-
-  prove if turns.is_empty() and time == was.pace[0] and forecast.nobody_runs_out(before, was) {
-    forecast.nobody_runs_out(later, @plan)
-  } by {
-    prove rotation.carries_on(as_ridden.rotation.last_line(), was.rotation.halves[2..])
-    forecast.holds_a_lap_on(before, was, as_ridden, later, @plan)
-  }
-
-  @plan = suggest.revised(@situation(), @plan, planned.halves[2..])
+  Lap { time, rotation: led, reserves: [reserves[0], reserves[1]], plan_before: pack(@plan) }
 }
 
 // Takes a rider out from the start of the next lap, and revises the turns if they no longer hold.
@@ -208,4 +190,56 @@ pub fn Race.first_revised_lap(self, earlier: Race) -> Int? {
   if @is_over() { return none }
   planned = earlier.plan.rotation.halves.last_items(@plan.rotation.halves.size)
   @ridden.size + (try @plan.rotation.first_difference(planned)) / 2 + 1
+}
+
+// ## Lemmas for `record_lap`
+
+// Nobody who was dropped is in the line after a lap, since none of them began it.
+proof fn no_dropped_rider_ends(before: Race, lap: Lap) {
+  require before.stage is :riding and lap.rotation.start == before.plan.rotation.start
+
+  spec after = lap.rotation.halves[1].line
+  claim every id in after.order { lap.rotation.start.order.has(id) }
+  claim every id in after.order { not before.drops.any(lost => lost.rider == id) }
+
+  prove every id in after.order { lap.rotation.start.order.has(id) } by {
+    rotation.nobody_returns(lap.rotation, 1, id)
+  }
+}
+
+// After a lap with the planned turns, the rest of them are still within the limits. If it had the
+// planned time too, they still hold. `after` is the race before any revision.
+proof fn a_planned_lap_spoils_nothing(before: Race, lap: Lap, after: Race) {
+  require before.stage is :riding and lap.is_modeled_from(before.situation())
+  require lap.rotation.start == before.plan.rotation.start
+  require after.track == before.track and after.riders == before.riders
+  require after.ridden == before.ridden + [lap] and after.plan.pace == before.plan.pace[1..]
+  require after.plan.rotation
+    == rotation.of_changes(lap.rotation.last_line(), before.plan.rotation.halves[2..])
+
+  spec was = before.plan
+  spec is_led_as_planned = lap.rotation.halves == was.rotation.halves[..2]
+  claim if is_led_as_planned and before.is_within_limits() { after.is_within_limits() }
+  claim if is_led_as_planned
+      and lap.time == was.pace[0]
+      and forecast.nobody_runs_out(before.situation(), was) {
+    forecast.nobody_runs_out(after.situation(), after.plan)
+  }
+
+  if is_led_as_planned {
+    prove rotation.carries_on(lap.rotation.last_line(), was.rotation.halves[2..])
+    if before.is_within_limits() {
+      limits.are_kept_a_lap_on(
+        before.situation(),
+        was.rotation,
+        after.situation(),
+        after.plan.rotation,
+      )
+    }
+
+    if lap.time == was.pace[0] and forecast.nobody_runs_out(before.situation(), was) {
+      as_ridden = Plan { pace: [lap.time], rotation: lap.rotation }
+      forecast.holds_a_lap_on(before.situation(), was, as_ridden, after.situation(), after.plan)
+    }
+  }
 }
