@@ -4,7 +4,8 @@ import server/store
 pub const team_size = 4
 pub const finishers = 3  // The third rider across the line sets the time.
 
-// A rider's place on the starting line.
+// A rider's position in a race's list of riders. That's their starting place only in a full team,
+// which a race has to have before its plan is judged or shown.
 pub type RiderId = Int where 0 <= it < team_size
 
 // What the leader does at the start of a half lap.

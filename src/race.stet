@@ -53,14 +53,16 @@ spec fn Lap.is_modeled_from(self, before: Situation) -> Bool {
 
 pub type Race {
   pub readonly track: Track,
-  pub readonly riders: List<Rider> = [],  // In their starting order.
+  // In their starting order, with no gap for an empty place.
+  pub readonly riders: List<Rider> = [],
   pub readonly ridden: List<Lap> = [],
   pub readonly drops: List<Drop> = [],
   pub readonly plan: Plan,      // For the laps that are left.
   starting_plan: Plan? = none,  // What the trial began with.
   pub readonly stage: Stage = :drafting,
 
-  // The starting places that REMOVE has left empty. `riders` fill the others, from the front.
+  // The starting places that `riders` skip, as they fill the others from the front. Any that are
+  // left over at the back are empty too.
   is_vacated: [Bool; team_size] = [false; team_size],
 } where riders.size <= team_size
   // Every rider has a starting place. So in a full team, that's their position in `riders`.

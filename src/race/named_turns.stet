@@ -52,7 +52,7 @@ spec fn are_on_team(riders: [Rider], named: [NamedTurn]) -> Bool {
   every turn in named { riders.any(rider => rider.name == turn.rider) }
 }
 
-// The same turns, with each rider's starting place for their name.
+// The same turns, with each rider's position in `riders` for their name.
 spec fn numbered(riders: [Rider], named: [NamedTurn]) -> [Turn] {
   named.map(turn => Turn {
     rider: min(riders.find_where(rider => rider.name == turn.rider) else 0, team_size - 1),

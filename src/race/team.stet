@@ -1,16 +1,54 @@
 // Picking the team: who rides, from which starting place, and with what limit.
 part of race
 
-pub fn Race.rider_id(self, name: Name) -> RiderId {
-  @riders.find_where(rider => rider.name == name)
-    else fail Refusal(:missing, "the team has no rider called {name}")
+fn Race.rider_id(self, name: Name) -> RiderId {
+  @riders.find_where(rider => rider.name == name) else fail no_such_rider(name)
 }
 
+fn no_such_rider(name: Name) -> Refusal { Refusal(:missing, "the team has no rider called {name}") }
+
+// ## Starting places
+
+// A place on the starting line, which may be empty. The front is 0.
+type Place = Int where 0 <= it < team_size
+
+// Who has each starting place. A race saves these as `riders` and `is_vacated`, and
+// only `places` and `set_places` convert between the two.
+type Places = [Rider?; team_size]
+
 // Who has this starting place, or none if it's empty.
-spec fn Race.rider_at(self, place: RiderId) -> Rider? {
+spec fn Race.rider_at(self, place: Place) -> Rider? {
   if @is_vacated[place] { return none }
   @riders.get(@is_vacated[..place].count(is_empty => not is_empty))
 }
+
+fn Race.places(self) -> Places {
+  claim every place in 0..team_size { result[place] == @rider_at(place) }
+  claim result.filter_map(rider => rider) == @riders
+
+  var places: Places = [none, none, none, none], id = 0
+  for place in 0..team_size {
+    if @is_vacated[place] { continue }
+    places[place] = @riders.get(id)
+    id += 1
+  }
+
+  places
+}
+
+fn Race.set_places(edit self, places: Places) {
+  proved require @stage is :drafting
+  proved require every i in 0..team_size {
+    every j in 0..i { places[i] is none or places[i]?.name != places[j]?.name }
+  }
+
+  claim every place in 0..team_size { @rider_at(place) == places[place] }
+
+  @riders = places.filter_map(rider => rider)
+  for place, rider in places { @is_vacated[place] = rider is none }
+}
+
+// ## Changes
 
 // Adds a rider in the first empty place, or corrects the one who has that name.
 pub fn Race.enter_rider(edit self, entry: Entry) {
@@ -43,25 +81,23 @@ pub fn Race.enter_rider(edit self, entry: Entry) {
   }
 
   @check_not_started()
-  if @riders.find_where(each => each.name == entry.name) is some(id) {
-    @riders[id] = @riders[id].corrected_by(entry)
+  var places = @places()
+  place = places.find_where(rider => rider?.name == entry.name)
+    else places.find(none)
+    else fail Refusal(:full, "the team has four riders, so REMOVE one first")
+  prove places[place] == was and every earlier in 0..place { places[earlier] != was }
+  places[place] = if places[place] is some(rider) {
+    rider.corrected_by(entry)
   } else {
-    if @riders.size == team_size {
-      fail Refusal(:full, "the team has four riders, so REMOVE one first")
-    }
-
-    // No place before the first empty one is vacated, so it's the position in `riders` too.
-    place = min(@is_vacated.find(true) else team_size, @riders.size)
-    @is_vacated[place] = false
-    @riders.insert(place, entry.new_rider())
+    entry.new_rider()
   }
 
   @withdraw_approval()
+  @set_places(places)
 }
 
 pub fn Race.remove_rider(edit self, name: Name) {
   claim succeeds == (not old @has_started() and (old @riders).any(rider => rider.name == name))
-  claim if succeeds { @riders == (old @riders).filter(rider => rider.name != name) }
 
   // **Places.** Theirs is left empty, and everyone else keeps their own.
   claim if succeeds {
@@ -72,11 +108,11 @@ pub fn Race.remove_rider(edit self, name: Name) {
   }
 
   @check_not_started()
-  id = @rider_id(name)
+  var places = @places()
+  place = places.find_where(rider => rider?.name == name) else fail no_such_rider(name)
+  places[place] = none
   @withdraw_approval()
-  places = [0, 1, 2, 3].filter(place => not @is_vacated[place])
-  @is_vacated[places[id]] = true
-  _ = @riders.remove(id)
+  @set_places(places)
 }
 
 pub fn Race.set_order(edit self, names: [Name; team_size]) {
