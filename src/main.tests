@@ -1,7 +1,7 @@
 // A scene runs the real main on a simulated network, disk and clock. These are about the connection
 // itself, and scenes/ has those about the commands.
-import server/scenarios { write_bytes }
-import ./scenes/coach { ask, lines_of, send }
+import server/scenarios { set_disk_fault, write_bytes }
+import ./scenes/coach { ask, lines_of, run, send }
 import ./scenes/setups { with_full_trial_after_lap_2 }
 
 with scenarios
@@ -40,6 +40,15 @@ test "a connection is closed after four hours of silence, and not before" {
     expect ask("LIST") == "OK"
     expect not write_bytes("coach", "", 239m).is_closed()
     expect write_bytes("coach", "", 2m).is_closed()
+  })
+}
+
+test "a change that can't be saved gets ERR down, and closes the connection" {
+  with_server(() => {
+    run(["NEW final"])
+    set_disk_fault(:error)
+    reply = write_bytes("coach", "PACE final 55\n", 1m)
+    expect reply.bytes() == "ERR down the change may not have been saved\n" and reply.is_closed()
   })
 }
 

@@ -72,11 +72,13 @@ type Hundredths = Decimal(2)
 type Thousandths = Decimal(3)
 type TenThousandths = Decimal(4)
 
+// The line's first word isn't a command. What the caller is told depends on the connection.
+pub data UnknownCommand {}
+
 pub fn parse(line: [u8]) -> Request {
   text = line.utf8_lossy().lower_ascii()
   words = text.words().list()
-  verb = Verb.from_name(words.first() else "")
-    else fail Refusal(:unknown, "there's no such command, so send HELP")
+  verb = Verb.from_name(words.first() else "") else fail UnknownCommand {}
   match (verb, words[1..]) {
     (:help, []) => :help
     (:quit, []) => :quit

@@ -2,7 +2,7 @@
 
 pub type Kind =
   | unknown     // There's no such command.
-  | usage       // The arguments don't fit the command, or one is out of range.
+  | usage       // The line is too long, or its arguments don't fit or are out of range.
   | missing     // There's no such race or rider.
   | exists      // A race already has that name.
   | incomplete  // The team doesn't have four riders yet.
@@ -14,8 +14,11 @@ pub type Kind =
   | lap         // That isn't the next lap, or one that can be taken back.
   | abandon     // The drop would end the trial, and didn't say abandon.
   | busy        // The race changed under each of FASTEST's or ADOPT's tries.
-  | full        // There's no room for another race or rider.
+  | full        // There's no room for another race, rider or connection.
+  | down        // The store failed, so the change may or may not have been saved.
 
 pub data Refusal { kind: Kind, message: Text }
 
 pub fn Refusal.new(kind: Kind, take message: Text) -> Refusal { Refusal { kind, message } }
+
+pub fn Refusal.line(self) -> Text { "ERR {@kind.name} {@message}\n" }

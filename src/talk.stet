@@ -6,7 +6,7 @@ import server/listener
 import server/rules
 import ./commands
 import ./name { Name }
-import ./protocol { Command, Request }
+import ./protocol { Command, Request, UnknownCommand }
 import ./race { Race }
 import ./refusal { Refusal }
 import ./state { database }
@@ -21,39 +21,55 @@ pub const options: listener.Options = listener.Options {
   shutdown_timeout: 4s,
 }
 
+// What a line is answered with.
+type Reply { text: Text, is_ok: Bool, closes_connection: Bool }
+
+fn accepted(take lines: Text, closes_connection: Bool) -> Reply {
+  Reply { text: lines + "OK\n", is_ok: true, closes_connection }
+}
+
+fn refused(refusal: Refusal, closes_connection: Bool) -> Reply {
+  Reply { text: refusal.line(), is_ok: false, closes_connection }
+}
+
 pub fn handle_connection(edit connection: listener.Connection) {
   var has_had_ok = false
   loop {
     connection.mark_idle()  // A shutdown doesn't wait for a connection that is between requests.
     line = connection.read_line(max_line_size)
     if line.trim().is_empty() { continue }
-    (reply, is_last) = reply_to(line, edit has_had_ok)
-    connection.send(reply)
+    reply = reply_to(line, has_had_ok)
+    connection.send(reply.text)
     connection.flush()  // Or it would wait behind any requests that have already arrived.
-    if is_last { return }
+    if reply.closes_connection { return }
+    if reply.is_ok { has_had_ok = true }
   }
 }
 
-// Returns the reply, and whether to close the connection after it.
-fn reply_to(line: [u8], edit has_had_ok: Bool) -> (Text, Bool) {
+fn reply_to(line: [u8], has_had_ok: Bool) -> Reply {
   {
     request = protocol.parse(line)
-    lines = respond(request)
-    has_had_ok = true
-    (lines + "OK\n", request is :quit)
+    accepted(respond(request), closes_connection: request is :quit)
   } catch e {
     match e {
-      // A client that has never had an OK may be speaking another protocol.
-      Refusal(refusal) if refusal.kind is :unknown and not has_had_ok =>
-        ("ERR unknown there's no such command, so connect again and send HELP\n", true)
-      Refusal(refusal) => ("ERR {refusal.kind.name} {refusal.message}\n", false)
+      UnknownCommand(_) => reply_to_unknown_command(has_had_ok)
+      Refusal(refusal) => refused(refusal, closes_connection: false)
       listener.EndReason(reason) => fail reason
       error.Error(failure) => {
         Log.line("can't save a change: {failure}")
-        ("ERR down the change may not have been saved\n", true)
+        refused(Refusal(:down, "the change may not have been saved"), closes_connection: true)
       }
     }
   }
+}
+
+// A client that has never had an OK may be speaking another protocol, so it's cut off.
+fn reply_to_unknown_command(has_had_ok: Bool) -> Reply {
+  advice = if has_had_ok { "send HELP" } else { "connect again and send HELP" }
+  refused(
+    Refusal(:unknown, "there's no such command, so {advice}"),
+    closes_connection: not has_had_ok,
+  )
 }
 
 // Returns the lines before the OK. `cores.compute` gives none only when a shutdown cancels it.
@@ -112,9 +128,11 @@ fn change_race(name: Name, command: Command) -> Text {
 }
 
 pub fn send_goodbye(socket: net.Conn, reason: listener.EndReason) {
-  match reason {
-    :full => _ = Net.write(socket, "ERR full the server has no room for this connection\n")
-    :too_long => _ = Net.write(socket, "ERR usage a line is at most {max_line_size} bytes\n")
-    :draining | :idle | :stopped(_) | :closed | :aborted => {}
+  refusal = match reason {
+    :full => Refusal(:full, "the server has no room for this connection")
+    :too_long => Refusal(:usage, "a line is at most {max_line_size} bytes")
+    :draining | :idle | :stopped(_) | :closed | :aborted => return
   }
+
+  _ = Net.write(socket, refusal.line())
 }
