@@ -4,6 +4,8 @@ import ./protocol { Command, Query }
 import ./race { Race }
 import ./report
 
+const max_search_tries = 3
+
 pub fn answer(name: Name, race: Race, query: Query) -> Text {
   match query {
     :show => report.show(name, race)
@@ -46,6 +48,12 @@ pub fn apply(take race: Race, command: Command) -> Race {
   }
 
   race
+}
+
+// Whether a command goes on, after this many tries that another coach's change has spoiled. FASTEST
+// and ADOPT take so long that they might never get in, so they give up.
+pub fn has_tries_left(command: Command, tries: Int) -> Bool {
+  command is not :adopt | :fastest(_) or tries < max_search_tries
 }
 
 // The reply to a command that changed the race from `before` to `after`.

@@ -12,7 +12,6 @@ import ./refusal { Refusal }
 import ./state { database }
 
 const max_line_size = 4_096
-const max_search_tries = 3
 
 // A coach may leave the console open through a whole session at the track.
 pub const options: listener.Options = listener.Options {
@@ -104,27 +103,29 @@ fn respond(request: Request) -> Text {
   }
 }
 
-// Returns the reply, once the race is saved. A command may search for turns, so it runs outside the
-// store's change, where it would hold up every other race. It runs again if someone else got in
-// first, but FASTEST and ADOPT take so long that they might never win, so they give up.
+// Returns the reply, once the race is saved. It starts again if someone else got in first.
 fn change_race(name: Name, command: Command) -> Text {
   // Other coaches can't keep a long search from being answered.
   claim if command is :adopt | :fastest(_) { commands.apply.calls.size <= 3 }
 
   var tries = 0
-  loop {
+  while commands.has_tries_left(command, tries) {
     invariant commands.apply.calls.size <= tries
 
-    before = database.state().race(name)
-    after =
-      cores.compute(() => commands.apply(before, command)) else fail listener.EndReason.draining
-    was_saved = database.change(rules.no_caller(), (state, _) => state.replace(name, before, after))
-    if was_saved { return commands.reply(command, before, after) }
+    if try_to_change(name, command) is some(reply) { return reply }
     tries += 1
-    if command is :adopt | :fastest(_) and tries >= max_search_tries {
-      fail Refusal(:busy, "the race kept changing during the search, so try again")
-    }
   }
+
+  fail Refusal(:busy, "the race kept changing during the search, so try again")
+}
+
+// None, with nothing saved, if the race has changed meanwhile. A command may search for turns, so
+// it runs outside the store's change, where it would hold up every other race.
+fn try_to_change(name: Name, command: Command) -> Text? {
+  before = database.state().race(name)
+  after = cores.compute(() => commands.apply(before, command)) else fail listener.EndReason.draining
+  was_saved = database.change(rules.no_caller(), (state, _) => state.replace(name, before, after))
+  if was_saved { commands.reply(command, before, after) } else { none }
 }
 
 pub fn send_goodbye(socket: net.Conn, reason: listener.EndReason) {
