@@ -23,7 +23,7 @@ pub fn apply(take race: Race, command: Command) -> Race {
     if command is :undo_lap(_) {
       result.is_a_lap_back_from(old race)
     } else {
-      result.carries_on_from(old race)
+      result.keeps_history_of(old race)
     }
   }
 

@@ -182,46 +182,48 @@ pub fn lap_each(laps: track.Laps) -> Rotation {
   }
 }
 
-pub spec fn carries_on(start: Line, halves: [Half]) -> Bool {
+// Whether these half laps follow one another from `start`, with nothing to alter.
+pub spec fn obeys_rotation(start: Line, halves: [Half]) -> Bool {
   every i in 0..halves.size {
     line.follows(if i == 0 { start } else { halves[i - 1].line }, halves[i].change, halves[i].line)
   }
 }
 
 // Whether this is a way to ride the leaders and pull-outs of part of a plan, from `start`.
-spec fn Rotation.is_led_like(self, start: Line, part: [Half]) -> Bool {
+spec fn Rotation.rides_what_is_due(self, start: Line, part: [Half]) -> Bool {
   @start == start
     and leads(@halves) == leads_due(start, part)
     and every i in 1..part.size { line.follows(part[i - 1].line, part[i].change, part[i].line) }
 }
 
-// These changes at the same places, for a team that may be in another order than was planned. As in
-// TURNS, the first turn may continue the present leader's or follow it. A pull-out that's done
-// isn't made again, one that would leave too few riders becomes a swing, and a new leader stays.
-pub fn of_changes(start: Line, halves: [Half]) -> Rotation {
+// The nearest that a team can ride to these half laps, from an order that may not be the planned
+// one. As in TURNS, the first turn may continue the present leader's or follow it. A pull-out
+// that's done isn't made again, one that would leave too few riders becomes a swing, and a new
+// leader stays.
+pub fn nearest_to(start: Line, halves: [Half]) -> Rotation {
   claim result.start == start and result.halves.size == halves.size
 
   // Nothing is altered if the team is in the order that was planned.
-  claim if carries_on(start, halves) { result.halves == halves }
+  claim if obeys_rotation(start, halves) { result.halves == halves }
 
   // If the same leaders and pull-outs can be ridden from this start, they are.
   claim every same: Rotation {
-    if same.is_led_like(start, halves) { result == same }
+    if same.rides_what_is_due(start, halves) { result == same }
   }
 
   var rotation = Rotation(start)
   for at, half in halves {
     invariant every same: Rotation {
-      if same.is_led_like(start, halves) { rotation.halves == same.halves[..at] }
+      if same.rides_what_is_due(start, halves) { rotation.halves == same.halves[..at] }
     }
 
     // A pull-out after the first half lap isn't done, since its rider has just led.
     prove every same: Rotation {
-      if at > 0 and same.is_led_like(start, halves) {
+      if at > 0 and same.rides_what_is_due(start, halves) {
         start.order.has(halves[at - 1].line.order[0])
       }
     } by {
-      if at > 0 and same.is_led_like(start, halves) {
+      if at > 0 and same.rides_what_is_due(start, halves) {
         nobody_returns(same, at - 1, same.halves[at - 1].line.order[0])
       }
     }
@@ -240,13 +242,13 @@ pub fn of_changes(start: Line, halves: [Half]) -> Rotation {
 
 pub fn Rotation.changes(self) -> List<Change> { @halves.map(half => half.change) }
 
-// Rebuilds a rotation from its start and its `changes()`.
+// Makes exactly these changes, which have to be allowed from this start.
 pub fn replay(start: Line, changes: [Change]) -> Rotation {
   claim result.start == start and result.changes() == changes
 
-  var rotation = Rotation(start)
+  var rotation = Rotation(copy start)
   for change in changes {
-    if not rotation.push(change) { panic("the changes were once made from this start") }
+    if not rotation.push(change) { panic("the changes are allowed from this start") }
   }
 
   rotation

@@ -187,10 +187,6 @@ fn trace_back(start: Line, layers: [List<Candidate>], best: Size) -> Rotation {
     at = layer[at].parent
   }
 
-  var rotation = Rotation(copy start)
-  for change in reverse changes {
-    if not rotation.push(change) { panic("the search only makes changes that are allowed") }
-  }
-
-  rotation
+  changes.reverse()
+  rotation.replay(start, changes)
 }

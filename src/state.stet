@@ -17,16 +17,16 @@ pub State is saved_state.Stored {
   // Race's claims cover its methods. This also stops a whole race from being saved over a later
   // one, except as UNDO leaves it.
   fn rules(before: State, after: State, edit tx: saved_state.Tx) {
-    is_kept = after.races.all_changes(before.races, (_, was, now) => keeps_history(was, now))
-    tx.guard_rule("a trial's team, laps and drops are never changed", is_kept)
+    is_kept = after.races.all_changes(before.races, (_, was, now) => may_be_saved(was, now))
+    tx.guard_rule("a trial keeps its team, laps and drops, apart from UNDO and LIMIT", is_kept)
   }
 }
 
 // A race may be added or deleted whole.
-fn keeps_history(before: Race?, after: Race?) -> Bool {
+fn may_be_saved(before: Race?, after: Race?) -> Bool {
   was = before else return true
   now = after else return true
-  now.carries_on_from(was) or now.is_a_lap_back_from(was)
+  now.keeps_history_of(was) or now.is_a_lap_back_from(was)
 }
 
 pub fn State.race(self, name: Name) -> Race {

@@ -11,7 +11,7 @@ fn Race.lay_out(self, named: [NamedTurn], laps: Size) -> Rotation {
   }
 
   claim succeeds == @can_ride(named, laps)
-  claim if succeeds { is_led_as(result, @riders, named) }
+  claim if succeeds { is_as_typed(result, @riders, named) }
 
   var turns = List<Turn>()
   for at, turn in named {
@@ -36,14 +36,15 @@ fn Race.lay_out(self, named: [NamedTurn], laps: Size) -> Rotation {
 }
 
 // Whether these turns cover that many laps, in order, from where the team is now.
-pub spec fn Race.can_ride(self, named: [NamedTurn], laps: Int) -> Bool {
+spec fn Race.can_ride(self, named: [NamedTurn], laps: Int) -> Bool {
   turns = numbered(@riders, named)
   are_on_team(@riders, named)
     and turns.sum(turn => turn.halves) == 2 * laps
     and rotation.are_in_order(@plan.rotation.start, turns)
 }
 
-pub spec fn is_led_as(led: Rotation, riders: [Rider], named: [NamedTurn]) -> Bool {
+// Whether a rotation has just the leaders and pull-outs that the coach named.
+spec fn is_as_typed(led: Rotation, riders: [Rider], named: [NamedTurn]) -> Bool {
   are_on_team(riders, named)
     and rotation.leads(led.halves) == rotation.written_out(numbered(riders, named))
 }

@@ -23,7 +23,7 @@ pub fn Race.set_turns(edit self, turns: [NamedTurn]) {
 
   // **Turns.** The plan is the one that the coach typed.
   claim if succeeds {
-    is_led_as(@plan.rotation, @riders, turns) and @plan.pace == old @plan.pace
+    is_as_typed(@plan.rotation, @riders, turns) and @plan.pace == old @plan.pace
   }
 
   @check_can_plan()

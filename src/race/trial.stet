@@ -36,7 +36,7 @@ spec fn Lap.has_turns_entered(self, before: Race, turns: [NamedTurn]) -> Bool {
   if turns.is_empty() {
     @rotation.halves == before.plan.rotation.halves.first_items(2)
   } else {
-    is_led_as(@rotation, before.riders, turns)
+    is_as_typed(@rotation, before.riders, turns)
   }
 }
 
@@ -85,7 +85,7 @@ pub fn Race.record_lap(edit self, number: Int, milliseconds: Int, turns: [NamedT
   planned = copy @plan.rotation.halves[2..]
   @plan = Plan {
     pace: copy @plan.pace[1..],
-    rotation: rotation.of_changes(lap.rotation.last_line(), planned),
+    rotation: rotation.nearest_to(lap.rotation.last_line(), planned),
   }
 
   @ridden.push(lap)
@@ -108,7 +108,7 @@ fn Race.next_lap(self, milliseconds: Int, turns: [NamedTurn]) -> Lap {
   time = @track.checked_lap_time(milliseconds)
     else fail Refusal(:usage, "a lap is ridden at 10 to 100 km/h")
   led = if turns.is_empty() {
-    rotation.of_changes(@plan.rotation.start, @plan.rotation.halves[..2])
+    rotation.nearest_to(@plan.rotation.start, @plan.rotation.halves[..2])
   } else {
     @lay_out(turns, 1)
   }
@@ -167,7 +167,7 @@ pub fn Race.drop_rider(edit self, name: Name, may_abandon: Bool = false) {
   }
 
   planned = @plan.rotation
-  @plan.rotation = rotation.of_changes(rest, planned.halves)
+  @plan.rotation = rotation.nearest_to(rest, planned.halves)
   @plan = suggest.revised(@situation(), @plan, planned.halves)
 }
 
@@ -215,19 +215,19 @@ proof fn a_planned_lap_spoils_nothing(before: Race, lap: Lap, after: Race) {
   require after.track == before.track and after.riders == before.riders
   require after.ridden == before.ridden + [lap] and after.plan.pace == before.plan.pace[1..]
   require after.plan.rotation
-    == rotation.of_changes(lap.rotation.last_line(), before.plan.rotation.halves[2..])
+    == rotation.nearest_to(lap.rotation.last_line(), before.plan.rotation.halves[2..])
 
   spec was = before.plan
-  spec is_led_as_planned = lap.rotation.halves == was.rotation.halves[..2]
-  claim if is_led_as_planned and before.is_within_limits() { after.is_within_limits() }
-  claim if is_led_as_planned
+  spec has_planned_turns = lap.rotation.halves == was.rotation.halves[..2]
+  claim if has_planned_turns and before.is_within_limits() { after.is_within_limits() }
+  claim if has_planned_turns
       and lap.time == was.pace[0]
       and forecast.nobody_runs_out(before.situation(), was) {
     forecast.nobody_runs_out(after.situation(), after.plan)
   }
 
-  if is_led_as_planned {
-    prove rotation.carries_on(lap.rotation.last_line(), was.rotation.halves[2..])
+  if has_planned_turns {
+    prove rotation.obeys_rotation(lap.rotation.last_line(), was.rotation.halves[2..])
     if before.is_within_limits() {
       limits.are_kept_a_lap_on(
         before.situation(),
