@@ -11,10 +11,14 @@ pub type Spare = Int where 0 <= it <= 100_000_000
 // it goes on from there in steps that begin small and double.
 type Pass { width: Size, first_step: Int } where first_step >= 1
 
+// No step is longer than the whole range of speeds, so a pass that begins with this one only
+// halves.
+const longest_step = (track.max_speed - track.min_speed).units
+
 // A long race gets less width, to stay well within the 10 s of work that a request is allowed.
 fn passes(laps_left: Size) -> [Pass; 2] {
   wide = if laps_left <= 24 { 1_000 } else { 400 }
-  [Pass { width: 100, first_step: 10_000 }, Pass { width: wide, first_step: 1 }]
+  [Pass { width: 100, first_step: longest_step }, Pass { width: wide, first_step: 1 }]
 }
 
 // Every rider who begins the plan has at least `spare`, now and after each half lap, and every turn
@@ -42,8 +46,7 @@ pub spec fn is_faster_by(now: Situation, pace: [LapTime], was: [LapTime], added:
   pace.size == was.size and every lap in 0..was.size {
     speed = now.track.shown_speed(was[lap])
       + if lap == 0 and now.last_lap is none { 0 } else { added }
-    1_000 <= speed <= 10_000
-      and pace[lap] == now.track.lap_time(Speed(KilometresPerHour.units(speed)))
+    track.is_speed(speed) and pace[lap] == now.track.lap_time(Speed(KilometresPerHour.units(speed)))
   }
 }
 
@@ -118,8 +121,7 @@ proof fn shifts_are_shown_exactly(now: Situation, pace: [LapTime], was: [LapTime
 
   prove every lap in 0..was.size {
     shown = now.track.shown_speed(pace[lap])
-    1_000 <= shown <= 10_000
-      and pace[lap] == now.track.lap_time(Speed(KilometresPerHour.units(shown)))
+    track.is_speed(shown) and pace[lap] == now.track.lap_time(Speed(KilometresPerHour.units(shown)))
   } by {
     spec change = if lap == 0 and now.last_lap is none { 0 } else { added }
     track.shown_speed_gives_the_same_time(
@@ -150,14 +152,14 @@ fn first_to_change(now: Situation) -> Size {
   if now.last_lap is none { 1 } else { 0 }
 }
 
-// The least and the most that keep every lap within 10 to 100 km/h.
+// The least and the most that keep every lap within the range of speeds.
 fn range_to_add(now: Situation, pace: [LapTime]) -> (Int, Int) {
   require not pace.is_empty()
 
   speeds = pace[first_to_change(now)..].map(time => now.track.speed(time).units)
   slowest = speeds.min() else return (0, 0)
   quickest = speeds.max() else return (0, 0)
-  (1_000 - slowest, 10_000 - quickest)
+  (track.min_speed.units - slowest, track.max_speed.units - quickest)
 }
 
 fn faster_by(now: Situation, pace: [LapTime], added: Int) -> List<LapTime> {

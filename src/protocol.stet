@@ -197,7 +197,7 @@ fn read_lap_number(word: Str) -> Int? {
 }
 
 fn parse_speed(word: Str) -> Speed {
-  read_speed(word) else fail Refusal(:usage, "a speed is 10 to 100 km/h, to two places")
+  read_speed(word) else fail Refusal(:usage, "a speed is {track.speed_range}, to two places")
 }
 
 fn read_speed(word: Str) -> Speed? { Speed.of(try KilometresPerHour.read(word)) }

@@ -181,7 +181,7 @@ fn limit_line(rider: Rider) -> Text {
 }
 
 fn pace_line(race: Race) -> Text {
-  speeds = race.plan.pace.map(time => race.track.speed(time).text().without_trailing_zeros())
+  speeds = race.plan.pace.map(time => track.speed_text(race.track.speed(time)))
   "pace {speeds.join(" ")}\n"
 }
 

@@ -109,17 +109,17 @@ fn score(now: Situation, plan: Plan) -> (Int, List<Int>) {
 }
 
 // The same turns, with as little time added to every lap as makes them hold. No lap is slowed past
-// 10 km/h, which even an empty rider can sustain. Each pace is rounded before it's judged, so that
-// it holds at the very speeds that the coach is shown.
+// the lowest speed, which even an empty rider can sustain. Each pace is rounded before it's judged,
+// so that it holds at the very speeds that the coach is shown.
 pub fn eased(now: Situation, plan: Plan) -> Plan {
   claim forecast.nobody_runs_out(now, result)
   claim result.rotation == plan.rotation and result.pace.size == plan.pace.size
   claim if forecast.nobody_runs_out(now, plan) { result == plan }
 
-  slowest = now.track.lap_time(10)
+  slowest = now.track.lap_time(track.min_speed)
   var slower = copy plan, added = 0
   while not forecast.holds(now, slower) {
-    if slower.pace.all(time => time >= slowest) { panic("anyone can ride at 10 km/h") }
+    if slower.pace.all(time => time >= slowest) { panic("anyone can ride at the lowest speed") }
     added += easing_step
     slower.pace = plan.pace.map(time => now.track.as_shown(LapTime(min(time + added, slowest))))
   }

@@ -13,7 +13,7 @@ pub data Track { metres: Metres, laps: Laps }
 
 pub const olympic = Track { metres: 4_000, laps: 16 }
 
-// In milliseconds, from the shortest lap at 100 km/h to the longest at 10 km/h.
+// In milliseconds, from the shortest lap at `max_speed` to the longest at `min_speed`.
 pub type LapTime = Int where 3_600 <= it <= 180_000
 
 // Riders change in the bankings, so a turn is a whole number of half laps.
@@ -22,7 +22,27 @@ pub fn laps_text(halves: Int) -> Text {
 }
 
 pub type KilometresPerHour = Decimal(2)
-pub type Speed = KilometresPerHour where 10 <= it <= 100
+
+pub const min_speed: KilometresPerHour = 10
+pub const max_speed: KilometresPerHour = 100
+pub type Speed = KilometresPerHour where min_speed <= it <= max_speed
+
+// That range, as a refusal words it.
+pub const speed_range = "{speed_text(min_speed)} to {speed_text(max_speed)} km/h"
+
+pub fn speed_text(speed: Speed) -> Text { speed.text().without_trailing_zeros() }
+
+// The same range for claims. They have their own figures, so that a slip above fails a proof.
+const stated_min_speed: KilometresPerHour = 10
+const stated_max_speed: KilometresPerHour = 100
+
+pub spec fn is_speed(hundredths: Int) -> Bool {
+  stated_min_speed.units <= hundredths <= stated_max_speed.units
+}
+
+pub spec fn Track.is_lap_time(self, milliseconds: Int) -> Bool {
+  @lap_time(stated_max_speed) <= milliseconds <= @lap_time(stated_min_speed)
+}
 
 // The time of a lap at this speed, to the nearest millisecond.
 pub fn Track.lap_time(self, speed: Speed) -> LapTime {
@@ -32,29 +52,34 @@ pub fn Track.lap_time(self, speed: Speed) -> LapTime {
   (@metres * 720_000 / (@laps * speed.units) + 1) / 2
 }
 
-// None unless the lap was ridden at 10 to 100 km/h.
+// None unless the lap was ridden within the range of speeds.
 pub fn Track.checked_lap_time(self, milliseconds: Int) -> LapTime? {
-  if @lap_time(100) <= milliseconds <= @lap_time(10) { LapTime.of(milliseconds) } else { none }
+  if @lap_time(max_speed) <= milliseconds <= @lap_time(min_speed) {
+    LapTime.of(milliseconds)
+  } else {
+    none
+  }
 }
 
-// The speed of a lap that's ridden at 10 to 100 km/h, to the nearest hundredth. The fastest lap can
-// come to 100.01, because its time was rounded.
+// The speed of a lap that's ridden within the range, to the nearest hundredth. The fastest lap can
+// come to a hundredth more than `max_speed`, because its time was rounded.
 pub fn Track.speed(self, lap_time: LapTime) -> Speed {
   claim result.units == @shown_speed(lap_time)
 
-  Speed(KilometresPerHour.units(min((@metres * 720_000 / (@laps * lap_time) + 1) / 2, 10_000)))
+  nearest = KilometresPerHour.units((@metres * 720_000 / (@laps * lap_time) + 1) / 2)
+  Speed(min(nearest, max_speed))
 }
 
 // The same in hundredths of a km/h, for claims, where the lap may be of any time.
 pub spec fn Track.shown_speed(self, lap_time: LapTime) -> Int {
-  min((@metres * 720_000 / (@laps * lap_time) + 1) / 2, 10_000)
+  min((@metres * 720_000 / (@laps * lap_time) + 1) / 2, stated_max_speed.units)
 }
 
 // The speed that's shown for a lap may not be the one that was set, but it gives the same time.
 pub proof fn shown_speed_gives_the_same_time(course: Track, speed: Speed) {
   spec time = course.lap_time(speed)
   spec shown = course.shown_speed(time)
-  claim 1_000 <= shown <= 10_000 and course.lap_time(Speed(KilometresPerHour.units(shown))) == time
+  claim is_speed(shown) and course.lap_time(Speed(KilometresPerHour.units(shown))) == time
 
   spec twice = course.metres * 720_000
   spec nearest = (twice / (course.laps * time) + 1) / 2

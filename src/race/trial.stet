@@ -47,7 +47,7 @@ pub fn Race.record_lap(edit self, number: Int, milliseconds: Int, turns: [NamedT
   claim succeeds
     == (old @stage is :riding
       and number == old @ridden.size + 1
-      and @track.lap_time(100) <= milliseconds <= @track.lap_time(10)
+      and @track.is_lap_time(milliseconds)
       and (turns.is_empty() or (old self).can_ride(turns, 1)))
 
   claim if succeeds {
@@ -106,7 +106,7 @@ fn Race.next_lap(self, milliseconds: Int, turns: [NamedTurn]) -> Lap {
   }
 
   time = @track.checked_lap_time(milliseconds)
-    else fail Refusal(:usage, "a lap is ridden at 10 to 100 km/h")
+    else fail Refusal(:usage, "a lap is ridden at {track.speed_range}")
   led = if turns.is_empty() {
     rotation.nearest_to(@plan.rotation.start, @plan.rotation.halves[..2])
   } else {
