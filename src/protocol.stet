@@ -6,6 +6,7 @@ import ./refusal { Refusal }
 import ./rider { Entry, Joules, Kilograms, Limit, SquareCentimetres, Watts }
 import ./rotation { HalfLaps }
 import ./track { KilometresPerHour, Laps, Metres, Speed, Track }
+import ./units { Hundredths, TenThousandths, Tenths, Thousandths }
 
 pub type Request =
   | help
@@ -67,11 +68,6 @@ pub fn help() -> Text {
 
 fn synopsis(verb: Verb) -> Text { "{verb.name.upper_ascii()} {verb.arguments}".trim_end() }
 
-type Tenths = Decimal(1)
-type Hundredths = Decimal(2)
-type Thousandths = Decimal(3)
-type TenThousandths = Decimal(4)
-
 // The line's first word isn't a command. What the caller is told depends on the connection.
 pub data UnknownCommand {}
 
@@ -115,9 +111,9 @@ fn parse_command(verb: Verb, words: [Str]) -> Command {
     (:start, []) => :start
     (:drop, [name]) => :drop_rider(parse_name(name), may_abandon: false)
     (:drop, [name, "abandon"]) => :drop_rider(parse_name(name), may_abandon: true)
-    (:undo, [number]) => :undo_lap(read_lap_number(number) else fail usage(verb))
+    (:undo, [number]) => :undo_lap(read_lap_to_undo(number) else fail usage(verb))
     (:lap, [number, seconds, ..]) => :record_lap(
-      number.parse_digits(10) else fail usage(verb),
+      read_lap_to_record(number) else fail usage(verb),
       Thousandths.read(seconds)?.units
         else fail Refusal(:usage, "a time is in seconds, to three places"),
       parse_turns(words[2..]),
@@ -186,11 +182,16 @@ fn parse_spare(word: Str) -> Spare {
 }
 
 fn read_spare(word: Str) -> Spare? {
-  Spare.of(try (try Hundredths.read(word)).units.checked_mul(10_000))
+  Spare.of(try (try Hundredths.read(word)).units.checked_mul(units.millijoules_per_hundredth_kj))
 }
 
-// Any whole number will do. One that's too long for an Int is no lap's, so it's refused as 0 is.
-fn read_lap_number(word: Str) -> Int? {
+// LAP and UNDO answer differently to a number that's negative or too long for an Int, and clients
+// may rely on either. LAP doesn't read one, so it says `ERR usage`.
+fn read_lap_to_record(word: Str) -> Int? { word.parse_digits(10) }
+
+// UNDO reads any whole number, and says `ERR lap` unless it's the last lap's. One that's too long
+// is refused as 0 is.
+fn read_lap_to_undo(word: Str) -> Int? {
   digits = word.trim_prefix("-")
   if digits.is_empty() or not digits.bytes.all(byte => byte.is_digit()) { return none }
   word.to_int() else 0

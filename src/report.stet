@@ -8,10 +8,7 @@ import ./race { Lap, Race }
 import ./rider { Rider }
 import ./rotation { Rotation }
 import ./track { LapTime }
-
-type Hundredths = Decimal(2)
-type Thousandths = Decimal(3)
-type TenThousandths = Decimal(4)
+import ./units { Hundredths, TenThousandths, Thousandths }
 
 pub fn show(name: Name, race: Race) -> Text {
   var out = "race {name} {race.track.metres} m {race.track.laps} laps\n"
@@ -162,7 +159,9 @@ fn chart_row(
 }
 
 // This rounds down, so that a reserve below zero never looks like zero.
-fn kilojoules(millijoules: Int) -> Text { Hundredths.units(millijoules.floor_div(10_000)).text() }
+fn kilojoules(millijoules: Int) -> Text {
+  Hundredths.units(millijoules.floor_div(units.millijoules_per_hundredth_kj)).text()
+}
 
 fn clock(milliseconds: Int) -> Text {
   seconds = milliseconds / 1_000
