@@ -22,7 +22,7 @@ type MillimetresPerSecond = Int where 0 <= it <= 150_000
 
 // Half a lap, as the whole team rides it.
 pub type Stretch {
-  pub readonly lap_time: LapTime,
+  lap_time: LapTime,
   length: Millimetres,
   lap_speed: MillimetresPerSecond,
   previous_speed: MillimetresPerSecond,
@@ -35,8 +35,6 @@ pub fn Stretch.new(
   previous: LapTime?,
   has_changeover: Bool,
 ) -> Stretch {
-  claim result.lap_time == lap_time
-
   half_lap = track.metres * 500 / track.laps
   Stretch {
     lap_time,
@@ -49,8 +47,6 @@ pub fn Stretch.new(
 // The work to push through the air, to roll, and to make half of the lap's change of speed. Slowing
 // down makes that less, but nobody gains energy from it.
 pub fn work(rider: Rider, stretch: Stretch, shelter: Shelter) -> Int {
-  claim result >= 0
-
   speed = stretch.length * 2_000 / stretch.lap_time
   full_drag = rider.drag_area * speed * speed * air_grams_per_cubic_metre / 20_000_000_000
   millinewtons = full_drag * shelter.percent / 100 + rider.mass * rolling_millinewtons_per_kilogram

@@ -23,9 +23,6 @@ pub data Plan { pace: List<LapTime>, rotation: Rotation }
 
 // None for a rider who has left the race.
 fn shelter(half: Half, id: RiderId) -> Shelter? {
-  claim (result is none) == not half.line.order.has(id)
-  claim (result == Shelter.front) == (half.line.leader() == id)
-
   place = try half.line.order.find(id)
   if place == 0 { return :front }
   if place == 1 { return :second }

@@ -199,11 +199,11 @@ pub fn Race.fresh_copy(self) -> Race {
 
 pub fn Race.has_team(self) -> Bool { @riders.size == team_size }
 
-pub fn Race.has_started(self) -> Bool { @stage is not :drafting | :signed_off }
+fn Race.has_started(self) -> Bool { @stage is not :drafting | :signed_off }
 
 pub fn Race.is_over(self) -> Bool { @stage is :finished | :abandoned }
 
-pub spec fn Race.can_plan(self) -> Bool {
+spec fn Race.can_plan(self) -> Bool {
   @riders.size == 4 and @stage is :drafting | :signed_off | :riding
 }
 
@@ -229,7 +229,7 @@ fn Race.check_riding(self) {
 }
 
 // Checks that there's a team, with laps to ride.
-pub fn Race.check_can_plan(self) {
+fn Race.check_can_plan(self) {
   @check_not_over()
   @check_team()
 }

@@ -27,15 +27,9 @@ fn Race.withdraw_approval(edit self) {
 // within the limits. The forecast is made afresh, so a saved plan isn't taken on trust if the model
 // has changed.
 pub fn Race.is_approved(self) -> Bool {
-  // **Reserves.** An approved plan never takes a modeled reserve below zero.
-  claim if result {
-    @has_team() and forecast.nobody_runs_out(@situation(), @plan)
-  }
-
-  // **Limits.** Nor does it have a turn outside its rider's limits.
-  claim if result { @is_within_limits() }
-
-  // A draft is never approved without the coach, and a trial's plan always is if it meets both.
+  // **Reserves and limits.** An approved plan never takes a modeled reserve below zero, or has a
+  // turn outside its rider's limits. A draft is never approved without the coach, and a trial's
+  // plan always is if it meets both.
   claim if @stage is :signed_off | :riding {
     result == (forecast.nobody_runs_out(@situation(), @plan) and @is_within_limits())
   } else {

@@ -53,6 +53,6 @@ fn Race.led_so_far(self) -> Size {
   led
 }
 
-pub spec fn Race.is_within_limits(self) -> Bool {
+spec fn Race.is_within_limits(self) -> Bool {
   @riders.size == 4 and limits.are_kept(@situation(), @plan.rotation)
 }

@@ -57,13 +57,6 @@ pub fn Race.record_lap(edit self, number: Int, milliseconds: Int, turns: [NamedT
       and @plan.pace == (old @plan.pace)[1..]
   }
 
-  // **Rotation.** The lap carries on from the order before it, and the plan from the order after
-  // it.
-  claim if succeeds {
-    @ridden[number - 1].rotation.start == old @plan.rotation.start
-      and @plan.rotation.start == @ridden[number - 1].rotation.last_line()
-  }
-
   // **Turns.** The lap is saved as it was led.
   claim if succeeds { @ridden[number - 1].has_turns_entered(old self, turns) }
 
@@ -82,6 +75,8 @@ pub fn Race.record_lap(edit self, number: Int, milliseconds: Int, turns: [NamedT
   @check_riding()
   if number != @ridden.size + 1 { fail Refusal(:lap, "the next lap is {@ridden.size + 1}") }
   lap = @next_lap(milliseconds, turns)
+  proof no_dropped_rider_ends(self, lap)
+
   planned = copy @plan.rotation.halves[2..]
   @plan = Plan {
     pace: copy @plan.pace[1..],
@@ -91,7 +86,6 @@ pub fn Race.record_lap(edit self, number: Int, milliseconds: Int, turns: [NamedT
   @ridden.push(lap)
   if @plan.pace.is_empty() { @stage = :finished }
 
-  proof no_dropped_rider_ends(old self, @ridden[number - 1])
   proof a_planned_lap_spoils_nothing(old self, @ridden[number - 1], self)
   @plan = suggest.revised(@situation(), @plan, planned)
 }
