@@ -86,6 +86,8 @@ pub proof fn shown_speed_gives_the_same_time(course: Track, speed: Speed) {
   rounds_to(twice, course.laps, speed.units, time)
   rounds_to(twice, course.laps, time, nearest)
   rounding_back_and_forth(twice / course.laps, speed.units, time, nearest)
+
+  // That holds for the shown speed too, which is `nearest` unless it was capped.
   prove (2 * time - 1) * shown <= twice / course.laps < (2 * time + 1) * shown
   rounds_to(twice, course.laps, shown, time)
 }

@@ -195,10 +195,6 @@ proof fn no_dropped_rider_ends(before: Race, lap: Lap) {
   spec after = lap.rotation.halves[1].line
   claim every id in after.order { lap.rotation.start.order.has(id) }
   claim every id in after.order { not before.drops.any(lost => lost.rider == id) }
-
-  prove every id in after.order { lap.rotation.start.order.has(id) } by {
-    rotation.nobody_returns(lap.rotation, 1, id)
-  }
 }
 
 // After a lap with the planned turns, the rest of them are still within the limits. If it had the
