@@ -39,7 +39,6 @@ None.
   coach changes the pace.
 - If a rider who was to pull out leaves with some leading still to do, or someone else is dropped
   while a pull-out is planned, the turns are looked for afresh.
-- A rider who is lost during a lap is reported before that lap's time, and counts as out for all of it.
 - An abandoned trial has no time.
 - "overdrawn" adds up how far below zero a rider's modeled reserve went in the laps that were ridden.
 - A lap's number that's negative, or too large to read, gets "ERR usage" from LAP and "ERR lap" from UNDO.
